@@ -1,0 +1,94 @@
+// A sample of one stratum that can shrink and grow, and is fair to every record throughout.
+//
+// The usual reservoir can't grow: an empty slot would go to the next record for certain, while the
+// earlier ones had a smaller chance. This one samples at a rate instead, such as 2 records in 7,
+// and grows whenever the rate has earned it another whole record. Only an eviction lowers the rate,
+// and nothing raises it. Growing this way is Deville and Tillé's pivotal method.
+//
+// Between two whole records the rate has earned a fraction of one, and a runner-up stands for that
+// fraction. Every step keeps this true of each record seen:
+//
+//     chance of being kept + chance of being the runner-up * fraction = rate
+//
+// The counts never depend on the dice, so choosing evictions by them can't favor any record.
+
+import ./dice { Dice }
+
+// The rate is `earns / price`, and the fraction is `credit / price`.
+pub type Reservoir<T: Owned> {
+  pub readonly seen: Size,
+  kept: List<T>,
+  runner_up: T?,
+  earns: Size,
+  price: Size,
+  credit: Size,
+}
+  claim @earns <= @price and @credit < @price
+  claim @kept.size * @price + @credit == @seen * @earns
+  claim (@runner_up is none) == (@credit == 0)
+
+// Returns a reservoir that keeps every record until its first eviction.
+pub fn Reservoir.new() -> Reservoir<T> {
+  Reservoir { seen: 0, kept: [], runner_up: none, earns: 1, price: 1, credit: 0 }
+}
+
+pub fn Reservoir.size(self) -> Size { @kept.size }
+
+// Counts a record and gives it its chance, which may make the reservoir one larger.
+pub fn Reservoir.offer(edit self, take record: T, edit dice: any Dice) {
+  claim @seen == old @seen + 1
+  claim (old self).size() <= @size() <= (old self).size() + 1
+
+  @seen += 1
+  credit = @credit + @earns
+  if credit < @price {
+    if credit > 0 and dice.chance_of(@earns, credit, 1) { @runner_up = record }
+    @credit = credit
+    return
+  }
+
+  // Either this record or the runner-up is kept, and the other stands for what's left over.
+  @credit = credit - @price
+  var winner = record, loser = @runner_up.take()
+  if edit loser is some(earlier) and dice.chance_of(@price - @earns, @price - @credit, 1) {
+    swap(edit winner, edit earlier)
+  }
+
+  @kept.push(winner)
+  if @credit > 0 { @runner_up = loser }
+}
+
+// Drops a random record, and lowers the rate to match.
+pub fn Reservoir.evict(edit self, edit dice: any Dice) {
+  require @size() >= 1
+  claim @seen == old @seen and @size() == (old self).size() - 1
+
+  place = @place_for_runner_up(edit dice)
+  if @runner_up.take() is some(record) and place is some(at) { @kept[at] = record }
+  _ = @kept.swap_remove(dice.pick(@kept.size))
+  @earns = @kept.size
+  @price = @seen
+  @credit = 0
+}
+
+// Returns `size()` records. Each record seen is among them with a chance of `size()` in `seen`.
+pub fn Reservoir.sample<T: Owned + Copy>(self, edit dice: any Dice) -> List<T> {
+  claim result.size == @size()
+
+  var records = copy @kept
+  if @place_for_runner_up(edit dice) is some(at) and @runner_up is some(record) {
+    records[at] = record
+  }
+
+  records
+}
+
+// A sample has no room for a fraction, and leaving the runner-up out would be unfair to the latest
+// records. So it sometimes takes the place of a kept record, just often enough to lower every
+// record's chance from the rate to `size()` in `seen`.
+fn Reservoir.place_for_runner_up(self, edit dice: any Dice) -> Int? {
+  claim if result is some(at) { 0 <= at < @size() }
+
+  wins = i128(@size()) * @credit
+  if wins > 0 and dice.chance_of(wins, @seen, @earns) { dice.pick(@size()) } else { none }
+}
