@@ -1,0 +1,35 @@
+// What Neyman allocation needs to know about a stratum, and what it says a slot is worth.
+
+// The running mean and standard deviation of a stratum's measurements, by Welford's method.
+pub type Spread { count: Size, mean: F64, pub readonly deviation: F64 }
+
+pub fn Spread.new() -> Spread { Spread { count: 0, mean: 0.0, deviation: 0.0 } }
+
+// Leaves out an infinity or a NaN, since one would hide the spread of all the others.
+pub fn Spread.add(edit self, measurement: F64) {
+  if not measurement.is_finite() { return }
+  @count += 1
+  count = F64(@count)
+
+  // Nothing is squared and the gap is halved, so that very large measurements don't overflow.
+  half_gap = measurement / 2.0 - @mean / 2.0
+  step = half_gap / count * 2.0
+  @mean += step
+  @deviation = (@deviation * ((count - 1.0) / count).sqrt()).hypot(step * (count - 1.0).sqrt())
+}
+
+// What a stratum would lose by giving up a slot. The second part settles ties, so that strata with
+// no spread share slots in proportion to their sizes. Both are floats as `ordered_bits` gives them.
+pub type Loss = (u64, u64)
+
+// Neyman allocation minimizes the variance of an estimated total, to which a stratum contributes
+// (seen * deviation)^2 / slots. This is the square root of how much that grows with one slot fewer.
+// Always evicting where it's least gives the best allocation in whole numbers (Wright, 2012).
+// Returns none if the stratum has no slot to spare.
+pub fn loss_of_slot(seen: Size, deviation: F64, slots: Size) -> Loss? {
+  claim (result is none) == (slots <= 1)
+
+  if slots <= 1 { return none }
+  by_size = F64(seen) / (F64(slots) * F64(slots - 1)).sqrt()
+  ((by_size * deviation).ordered_bits(), by_size.ordered_bits())
+}
