@@ -26,6 +26,7 @@ pub type Reservoir<T: Owned> {
   claim @earns <= @price and @credit < @price
   claim @kept.size * @price + @credit == @seen * @earns
   claim (@runner_up is none) == (@credit == 0)
+  claim @seen > 0 or @earns == @price
 
 // Returns a reservoir that keeps every record until its first eviction.
 pub fn Reservoir.new() -> Reservoir<T> {
@@ -38,6 +39,7 @@ pub fn Reservoir.size(self) -> Size { @kept.size }
 pub fn Reservoir.offer(edit self, take record: T, edit dice: any Dice) {
   claim @seen == old @seen + 1
   claim (old self).size() <= @size() <= (old self).size() + 1
+  claim if (old self).size() == old @seen { @size() == @seen }
 
   @seen += 1
   credit = @credit + @earns

@@ -1,11 +1,17 @@
 import random
 import ./outcomes { EveryOutcome }
 
+type Step = offer | evict
+
 // In a script, + offers the next number and - evicts a record, if there is one.
-fn play(script: Str, edit dice: any Dice) -> Reservoir<Int> {
+fn steps_of(script: Str) -> List<Step> {
+  script.bytes.map(sign => if sign == '+' { Step.offer } else { Step.evict })
+}
+
+fn play(steps: [Step], edit dice: any Dice) -> Reservoir<Int> {
   var reservoir = Reservoir<Int>.new()
-  for step in script.bytes {
-    if step == '+' {
+  for step in steps {
+    if step == :offer {
       reservoir.offer(reservoir.seen, edit dice)
     } else if reservoir.size() > 0 {
       reservoir.evict(edit dice)
@@ -17,15 +23,16 @@ fn play(script: Str, edit dice: any Dice) -> Reservoir<Int> {
 
 fn size_after(script: Str) -> Int {
   var rng = random.new(1)
-  play(script, edit rng).size()
+  play(steps_of(script), edit rng).size()
 }
 
 // Adds up each record's chance over every outcome of the dice.
 fn is_fair(script: Str) -> Bool {
-  seen = script.count("+")
+  steps = steps_of(script)
+  seen = steps.count(step => step == :offer)
   var dice = EveryOutcome.new(), chances = List.filled(seen, 0.0)
   loop {
-    sample = play(script, edit dice).sample(edit dice)
+    sample = play(steps, edit dice).sample(edit dice)
     if Set.of(sample).size != sample.size { return false }
     for record in sample { chances[record] += dice.likelihood }
     if not dice.advance() { break }

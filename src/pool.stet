@@ -1,0 +1,86 @@
+// The reservoirs of all the strata, which share a fixed number of slots.
+//
+// A reservoir grows when its stratum first appears, and whenever it can fairly hold another record.
+// If that takes the pool over its capacity, Neyman allocation says who gives up a slot.
+
+import ./dice { Dice }
+import ./neyman { Loss, Spread, loss_of_slot }
+import ./ranking { Ranking }
+import ./reservoir { Reservoir }
+
+pub type Capacity = Int where it >= 1
+
+pub data Stratum<T: Owned> { reservoir: Reservoir<T>, spread: Spread }
+
+pub fn Stratum.seen(self) -> Size { @reservoir.seen }
+pub fn Stratum.size(self) -> Size { @reservoir.size() }
+fn Stratum.loss(self) -> Loss? { loss_of_slot(@seen(), @spread.deviation, @size()) }
+
+// A stratum is known by its position, which is the order in which it appeared.
+pub type Pool<T: Owned> {
+  pub readonly capacity: Capacity,
+  pub readonly seen: Size,
+  pub readonly strata: List<Stratum<T>>,
+  ranking: Ranking,
+}
+  claim @strata.sum(stratum => stratum.seen()) == @seen
+  claim @strata.sum(stratum => stratum.size()) == min(@seen, @capacity)
+  claim every at, stratum in @strata { (stratum.size() >= 1) == (at < @capacity) }
+  claim if @seen <= @capacity {
+    every stratum in @strata { stratum.size() == stratum.seen() }
+  }
+  claim @strata.size <= @seen and is_ranked(@strata, @ranking)
+
+pub fn Pool.new(capacity: Capacity) -> Pool<T> {
+  claim result.capacity == capacity and result.seen == 0
+
+  Pool { capacity, seen: 0, strata: [], ranking: Ranking.new() }
+}
+
+// Adds a record to a stratum, or to a new one if `position` is just past the last.
+pub fn Pool.add(edit self, position: Size, take record: T, measurement: F64?, edit dice: any Dice) {
+  require position <= @strata.size
+  claim @capacity == old @capacity and @seen == old @seen + 1
+  claim @strata.size == max(old @strata.size, position + 1)
+  claim every at, stratum in @strata {
+    stratum.seen() == seen_at(old @strata, at) + if at == position { 1 } else { 0 }
+  }
+
+  if position == @strata.size {
+    @strata.push(Stratum { reservoir: Reservoir.new(), spread: Spread.new() })
+    @ranking.push()
+  }
+
+  @seen += 1
+  size_before = @strata[position].size()
+  if measurement is some(value) { @strata[position].spread.add(value) }
+  @strata[position].reservoir.offer(record, edit dice)
+  @ranking.set(position, @strata[position].loss())
+  if @seen <= @capacity or @strata[position].size() == size_before { return }
+
+  // Once there's a stratum for every slot, a newcomer could only get one by emptying another.
+  donor = if position >= @capacity { position } else { cheapest_donor(@strata, @ranking) }
+  @strata[donor].reservoir.evict(edit dice)
+  @ranking.set(donor, @strata[donor].loss())
+}
+
+fn cheapest_donor<T: Owned>(strata: [Stratum<T>], ranking: Ranking) -> Size {
+  proved require is_ranked(strata, ranking)
+  proved require any stratum in strata { stratum.size() >= 2 }
+  claim result < strata.size and strata[result].size() >= 2
+  claim every stratum in strata {
+    if stratum.loss() is some(loss) { strata[result].loss() is some(least) and least <= loss }
+  }
+
+  donor = ranking.donor() else panic("with more records than strata, one has a slot to spare")
+  donor.position
+}
+
+spec fn is_ranked<T: Owned>(strata: [Stratum<T>], ranking: Ranking) -> Bool {
+  ranking.losses.size == strata.size
+    and every at, stratum in strata { ranking.losses[at] == stratum.loss() }
+}
+
+pub spec fn seen_at<T: Owned>(strata: [Stratum<T>], at: Int) -> Int {
+  if 0 <= at < strata.size { strata[at].seen() } else { 0 }
+}

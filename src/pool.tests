@@ -1,0 +1,126 @@
+import random
+import ./outcomes { EveryOutcome }
+
+data Arrival { stratum: Size, measurement: F64 }
+
+// Each record is its own place in the stream.
+fn fill(capacity: Capacity, stream: [Arrival], edit dice: any Dice) -> Pool<Int> {
+  var pool = Pool<Int>.new(capacity)
+  for id, arrival in stream {
+    pool.add(arrival.stratum, id, arrival.measurement, edit dice)
+  }
+
+  pool
+}
+
+fn sizes_after(capacity: Capacity, stream: [Arrival], seed: Int = 1) -> List<Int> {
+  var rng = random.new(seed)
+  fill(capacity, stream, edit rng).strata.map(stratum => Int(stratum.size()))
+}
+
+// Reads a stream such as "a1 b5", where a letter is a stratum and a number is a measurement.
+fn stream_of(text: Str) -> List<Arrival> {
+  text.words().map(word => Arrival {
+    stratum: Int(word[0]) - Int('a'),
+    measurement: word[1..].to_float() else panic("a number"),
+  })
+}
+
+// Numbers the strata in the order that they appear, as a pool requires.
+fn numbered(pairs: [(u8, i8)], strata: Int) -> List<Arrival> {
+  var order = Map<Int, Bool>()
+  pairs.map(((name, value)) => Arrival {
+    stratum: order.position_or_insert(Int(name) % strata, true),
+    measurement: F64(value),
+  })
+}
+
+test "a new stratum takes its slot from the stratum with the least to lose" {
+  expect sizes_after(6, stream_of("a0 a1 a2 b0 b10 b20 c5")) == [2, 3, 1]
+  expect sizes_after(6, stream_of("a0 a10 a20 b0 b1 b2 c5")) == [3, 2, 1]
+  expect sizes_after(6, stream_of("a0 a1 a2 a3 b0 b100 c5 d5")) == [2, 2, 1, 1]
+}
+
+test "with more strata than slots, those that came first keep one each" {
+  expect sizes_after(2, stream_of("a0 a9 b0 c0 c50 c99 d1 a4 c7")) == [1, 1, 0, 0]
+}
+
+test "every record has the same chance as the rest of its stratum, through every reallocation" {
+  (capacity, text) = each(
+    (3, "a0 a9 a3 a7 b0 b90 c1 a2 b5"),       // Two strata appear, and the first shrinks for each.
+    (4, "a0 a1 a0 b0 b0 b50 b99 b0 b99 b0"),  // The second is evicted, and then outgrows the first.
+    (4, "a5 a5 b0 b1 b2 a5 a90 a0 a99 b1 c3"),
+    (2, "a0 a1 a2 b0 c0 c1 b1 a3"),  // The third never gets a slot.
+  )
+
+  stream = stream_of(text)
+  var dice = EveryOutcome.new(), chances = List.filled(stream.size, 0.0)
+  loop {
+    pool = fill(capacity, stream, edit dice)
+    sampled = pool.strata.flat_map(stratum => stratum.reservoir.sample(edit dice))
+    for id in sampled { chances[id] += dice.likelihood }
+    if not dice.advance() { break }
+  }
+
+  sizes = sizes_after(capacity, stream)
+  for id, arrival in stream {
+    seen = stream.count(other => other.stratum == arrival.stratum)
+    expect (chances[id] - F64(sizes[arrival.stratum]) / F64(seen)).abs() < 1e-10
+  }
+}
+
+test "the dice have no say in the reservoirs' sizes" (pairs: List<(u8, i8)>, seed: Int) {
+  stream = numbered(pairs, 4)
+  capacity = each(1, 3, 7)
+  expect sizes_after(capacity, stream, seed) == sizes_after(capacity, stream)
+}
+
+// The textbook's variance of an estimated total, less a term that no allocation changes.
+fn variance(stream: [Arrival], sizes: [Int]) -> F64 {
+  var total = 0.0
+  for position, size in sizes {
+    values = stream.filter(arrival => arrival.stratum == position).map(a => a.measurement)
+    mean = values.sum() / F64(values.size)
+    total += F64(values.size) * values.sum(value => (value - mean) * (value - mean)) / F64(size)
+  }
+
+  total
+}
+
+test "no other eviction would make room for a new stratum with less variance" (seed: Int) {
+  var rng = random.new(seed), pairs = List<(u8, i8)>()
+  for _ in 0..100 {
+    name = rng.below(4)
+    pairs.push((u8(name), i8(rng.below(10 + 30 * name))))
+  }
+
+  before = numbered(pairs, 4)
+  old_sizes = sizes_after(20, before)
+  stream = before + [Arrival { stratum: old_sizes.size, measurement: 0.0 }]
+  sizes = sizes_after(20, stream)
+  expect sizes.sum() == 20 and sizes.last() == 1
+  for donor, size in old_sizes {
+    if size == 1 { continue }
+    var other = old_sizes + [1]
+    other[donor] -= 1
+    expect variance(stream, sizes) <= variance(stream, other) * (1.0 + 1e-12)
+  }
+}
+
+// The strata's sizes are as 5 : 3 : 2, and their spreads as 1 : 5 : 15.
+fn three_strata(is_mixed: Bool) -> List<Arrival> {
+  var rng = random.new(7), pairs = List<(u8, i8)>()
+  for (name, count, spread) in [(0, 10_000, 1), (1, 6_000, 5), (2, 4_000, 15)] {
+    for at in 0..count {
+      pairs.push((u8(name), i8(if at % 2 == 0 { spread } else { -spread })))
+    }
+  }
+
+  if is_mixed { rng.shuffle(edit pairs) }
+  numbered(pairs, 3)
+}
+
+test "a long stream ends near Neyman's shares, even if each stratum comes after the last" {
+  sizes = sizes_after(200, three_strata(each(false, true))).sorted()
+  for at, share in [20, 60, 120] { expect (sizes[at] - share).abs() <= 1 }
+}
