@@ -1,0 +1,217 @@
+// Reads the fields of a caller's record type, and the ranges that its types declare.
+
+import time { Date }
+import type_parts { End, Optional, Rule }
+import ./bands { FloatEnd, Units }
+
+// What's known of a field from its type alone. An end is none if nothing declares it.
+pub type Kind = category | exact(ExactRange) | float(FloatRange) | unsupported
+pub data ExactRange { low: Units?, high: Units?, places: Size = 0 }
+pub data FloatRange { low: FloatEnd? = none, high: FloatEnd? = none }
+
+// What a field holds in one record. A Decimal is given as a count of its smallest unit.
+pub type Value = missing | category(Text) | exact(i128) | float(F64)
+
+// Every type meets this, so that a record may have fields of any type beside the chosen ones.
+pub trait Readable reads {
+  kind() -> Kind
+  field_value(self) -> Value
+}
+
+pub data Field { position: Size, kind: Kind }
+
+// A field's range is the narrowest that its own type and the record's `where` declare between them.
+pub fn find_field<R: record of Readable>(name: Str) -> Field? {
+  for part<F> in R {
+    if part.name == name {
+      return Field { position: part.index, kind: narrowed(F.kind(), R.facts.rules, name) }
+    }
+  }
+
+  none
+}
+
+pub fn value_at<R: record of Readable>(record: R, position: Size) -> Value {
+  for part in R {
+    if part.index == position { return record[part].field_value() }
+  }
+
+  panic("the position came from find_field")
+}
+
+fn narrowed(take kind: Kind, rules: [Rule], part: Str) -> Kind {
+  var narrow = kind
+  for rule in rules {
+    range = rule.range else continue
+    if range.part != part or range.unit != :number { continue }
+    match edit narrow {
+      :exact(exact) => exact.narrow(range.low, range.high)
+      :float(float) => float.narrow(range.low, range.high)
+      :category | :unsupported => {}
+    }
+  }
+
+  narrow
+}
+
+fn ExactRange.narrow(edit self, low: End?, high: End?) {
+  if low is some(end) and units_inside(end, @places, 1) is some(units) {
+    @low = max(units, @low else units)
+  }
+
+  if high is some(end) and units_inside(end, @places, -1) is some(units) {
+    @high = min(units, @high else units)
+  }
+}
+
+// Returns the value at this end of a range, which for an open end is one step `inward`. It reads
+// the digits as they're written, since a float would round a large amount.
+fn units_inside(end: End, places: Size, inward: Int) -> Units? {
+  words = end.words.lower_ascii()
+  (number, exponent) = words.cut('e')
+  (whole, decimals) = number.cut('.')
+  fraction = decimals else ""
+  shift = places + (try (exponent else "0").to_int()) - fraction.size
+  digits = i128.parse(whole + fraction + "0".repeat(max(shift, 0))) catch _ { return none }
+  units = digits / try 10.checked_pow(max(-shift, 0))
+  Units.of(if end.is_open { try units.checked_add(inward) } else { units })
+}
+
+fn FloatRange.narrow(edit self, low: End?, high: End?) {
+  if low is some(end) and float_end(end) is some(new) {
+    if @low is none or (@low is some(known) and is_tighter(new, known, 1.0)) { @low = new }
+  }
+
+  if high is some(end) and float_end(end) is some(new) {
+    if @high is none or (@high is some(known) and is_tighter(new, known, -1.0)) { @high = new }
+  }
+}
+
+fn float_end(end: End) -> FloatEnd? {
+  FloatEnd { value: try end.words.to_float(), is_open: end.is_open }
+}
+
+fn is_tighter(end: FloatEnd, other: FloatEnd, inward: F64) -> Bool {
+  end.value * inward > other.value * inward or (end.value == other.value and end.is_open)
+}
+
+fn integers(low: Units?, high: Units?) -> Kind { :exact(ExactRange { low, high }) }
+
+// The limits of a 64-bit or wider type don't count as a range, since real data would all fall in
+// one or two of its bands.
+pub Int is Readable {
+  fn kind() -> Kind { integers(none, none) }
+  fn field_value(self) -> Value { :exact(self) }
+}
+
+pub i128 is Readable {
+  fn kind() -> Kind { integers(none, none) }
+  fn field_value(self) -> Value { :exact(self) }
+}
+
+pub u64 is Readable {
+  fn kind() -> Kind { integers(0, none) }
+  fn field_value(self) -> Value { :exact(self) }
+}
+
+pub u8 is Readable {
+  fn kind() -> Kind { integers(u8.min_value(), u8.max_value()) }
+  fn field_value(self) -> Value { :exact(self) }
+}
+
+pub u16 is Readable {
+  fn kind() -> Kind { integers(u16.min_value(), u16.max_value()) }
+  fn field_value(self) -> Value { :exact(self) }
+}
+
+pub u32 is Readable {
+  fn kind() -> Kind { integers(u32.min_value(), u32.max_value()) }
+  fn field_value(self) -> Value { :exact(self) }
+}
+
+pub i8 is Readable {
+  fn kind() -> Kind { integers(i8.min_value(), i8.max_value()) }
+  fn field_value(self) -> Value { :exact(self) }
+}
+
+pub i16 is Readable {
+  fn kind() -> Kind { integers(i16.min_value(), i16.max_value()) }
+  fn field_value(self) -> Value { :exact(self) }
+}
+
+pub i32 is Readable {
+  fn kind() -> Kind { integers(i32.min_value(), i32.max_value()) }
+  fn field_value(self) -> Value { :exact(self) }
+}
+
+pub F64 is Readable {
+  fn kind() -> Kind { :float(FloatRange {}) }
+  fn field_value(self) -> Value { :float(self) }
+}
+
+pub F32 is Readable {
+  fn kind() -> Kind { :float(FloatRange {}) }
+  fn field_value(self) -> Value { :float(self) }
+}
+
+pub Text is Readable {
+  fn kind() -> Kind { :category }
+  fn field_value(self) -> Value { :category(self) }
+}
+
+pub Bool is Readable {
+  fn kind() -> Kind { :category }
+  fn field_value(self) -> Value { :category("{self}") }
+}
+
+pub Char is Readable {
+  fn kind() -> Kind { :category }
+  fn field_value(self) -> Value { :category("{self}") }
+}
+
+pub Date is Readable {
+  fn kind() -> Kind { :category }
+  fn field_value(self) -> Value { :category("{self}") }
+}
+
+pub Optional<T: Readable> is Readable {
+  fn kind() -> Kind { T.kind() }
+  fn field_value(self) -> Value {
+    if self is some(inner) { inner.field_value() } else { :missing }
+  }
+}
+
+every Decimal is Readable {
+  fn kind() -> Kind {
+    :exact(ExactRange { low: none, high: none, places: Self.places })
+  }
+
+  fn field_value(self) -> Value { :exact(@units) }
+}
+
+// A refined or distinct type, a Box or a Frozen, whose one part is the type beneath.
+every wrapper of Readable is Readable {
+  fn kind() -> Kind {
+    for _<F> in Self { return narrowed(F.kind(), Self.facts.rules, "") }
+    panic("a wrapper has a part")
+  }
+
+  fn field_value(self) -> Value {
+    for part in Self { return self[part].field_value() }
+    panic("a wrapper has a part")
+  }
+}
+
+every variant of Readable is Readable {
+  fn kind() -> Kind { :category }
+  fn field_value(self) -> Value {
+    match self {
+      for case(_) => :category(case.name)
+    }
+  }
+}
+
+every other type is Readable {
+  fn kind() -> Kind { :unsupported }
+  fn field_value(self) -> Value { panic("a field of this type can't be chosen") }
+}
