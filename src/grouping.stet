@@ -1,0 +1,133 @@
+// Says which stratum a record belongs to, and what it adds to that stratum's spread.
+
+import ./bands { BandCount, ExactBands, FloatBands, decimal_text }
+import ./fields { Field, Readable, find_field, value_at }
+
+// How one field divides the records: by each value that it takes, or into bands of equal width.
+pub type By = value(Text) | bands(Text, BandCount)
+
+// Where a record falls on one field. Bands count from 0, and `missing` is for a field that's none.
+pub type Label = missing | value(Text) | band(Int)
+
+// Each case holds the field's name.
+pub type FieldError =
+  | no_such_field(Text)
+  | unsupported(Text)
+  | not_a_number(Text)
+  | no_range(Text)
+  | needs_bands(Text)
+
+FieldError is Shown {
+  fn text(self) -> Text {
+    match self {
+      :no_such_field(name) => "the record has no field named {name}"
+      :unsupported(name) => "{name} isn't a number, text, a Bool, a Char, a date or a variant"
+      :not_a_number(name) => "{name} isn't a number"
+      :no_range(name) =>
+        "{name} has no range to cut into bands: declare both ends, as in `where 0 <= it <= 100`"
+      :needs_bands(name) => "{name} is a float, so it has to be cut into bands"
+    }
+  }
+}
+
+type Cut = each_value(Size) | exact(ExactBands) | float(FloatBands)
+data Basis { name: Text, position: Size, cut: Cut }
+data Measure { position: Size, unit: F64 }
+
+pub type Grouping<R> { bases: List<Basis>, measure: Measure? }
+
+pub fn Grouping.new<R: record of Readable>(by: [By], spread_of: Str?) -> Grouping<R>
+    fails FieldError {
+  var bases = List<Basis>()
+  for choice in by {
+    bases.push(match choice {
+      :value(name) => basis_of_values(name, chosen<R>(name))
+      :bands(name, count) => basis_of_bands(name, chosen<R>(name), count)
+    })
+  }
+
+  measure = if spread_of is some(name) { some(measure_of(name, chosen<R>(name))) } else { none }
+  Grouping { bases, measure }
+}
+
+fn chosen<R: record of Readable>(name: Str) -> Field fails FieldError {
+  find_field<R>(name) else fail :no_such_field(name)
+}
+
+fn basis_of_values(name: Str, field: Field) -> Basis fails FieldError {
+  places = match field.kind {
+    :category => 0
+    :exact(range) => range.places
+    :float(_) => fail :needs_bands(name)
+    :unsupported => fail :unsupported(name)
+  }
+
+  Basis { name, position: field.position, cut: :each_value(places) }
+}
+
+fn basis_of_bands(name: Str, field: Field, count: BandCount) -> Basis fails FieldError {
+  cut: Cut = match field.kind {
+    :exact(range) => {
+      (some(low), some(high)) = (range.low, range.high) else fail :no_range(name)
+      if low > high { fail :no_range(name) }
+      :exact(ExactBands.new(low, high, range.places, count))
+    }
+    :float(range) => {
+      (some(low), some(high)) = (range.low, range.high) else fail :no_range(name)
+      :float(FloatBands { low, high, count })
+    }
+    :category | :unsupported => fail :not_a_number(name)
+  }
+
+  Basis { name, position: field.position, cut }
+}
+
+fn measure_of(name: Str, field: Field) -> Measure fails FieldError {
+  match field.kind {
+    :exact(range) => Measure { position: field.position, unit: 10.0.powi(range.places) }
+    :float(_) => Measure { position: field.position, unit: 1.0 }
+    :category | :unsupported => fail :not_a_number(name)
+  }
+}
+
+// Two records are in the same stratum exactly when they have the same labels.
+pub fn Grouping.labels<R: record of Readable>(self, record: R) -> List<Label> {
+  @bases.map(basis => match (basis.cut, value_at(record, basis.position)) {
+    (_, :missing) => Label.missing
+    (:each_value(_), :category(text)) => :value(text)
+    (:each_value(places), :exact(units)) => :value(decimal_text(units, places))
+    // An end that's a named Decimal constant is reported as a float, so if it has more than 15
+    // digits, a valid value may lie just beyond it.
+    (:exact(bands), :exact(units)) => :band(bands.band_of(units.clamp(bands.low, bands.high)))
+    (:float(bands), :float(value)) => :band(bands.band_of(value))
+    else => panic("a field's value is of the kind that its type gave")
+  })
+}
+
+pub fn Grouping.measurement<R: record of Readable>(self, record: R) -> F64? {
+  measure = try @measure
+  match value_at(record, measure.position) {
+    :exact(units) => F64(units) / measure.unit
+    :float(value) => value
+    :missing => none
+    :category(_) => panic("only a number is measured")
+  }
+}
+
+// Describes the stratum that has these labels.
+pub fn Grouping.describe(self, labels: [Label]) -> Text {
+  require labels.size == @bases.size
+
+  if labels.is_empty() { return "all records" }
+  List.filled_by(labels.size, at => @bases[at].describe(labels[at])).join(", ")
+}
+
+fn Basis.describe(self, label: Label) -> Text {
+  match (@cut, label) {
+    (_, :missing) => "{@name} is missing"
+    (_, :value(text)) => "{@name} = {text}"
+    (:exact(bands), :band(band)) => bands.describe(@name, band)
+    (:float(bands), :band(band)) => bands.describe(@name, band)
+    (:each_value(_), :band(_)) => panic("only a field that's cut into bands has a band's label")
+  }
+}

@@ -1,0 +1,74 @@
+const richest: Usd = 90_000_000_000_000_000.01
+
+type Usd = Decimal(2)
+type Amount = Usd where 0 <= it < 1_000
+type Fortune = Usd where 0 <= it <= richest
+type Celsius = F64 where -40.0 <= it <= 60.0
+type Positive = Int where it >= 1
+
+data Row {
+  site: Text? = "pier",
+  shop: Positive = 7,
+  amount: Amount = 250,
+  fortune: Fortune = richest,
+  heat: Celsius? = 21.5,
+  raw: F64 = 0.0,
+  tags: List<Text> = [],
+}
+
+fn stratum(row: Row, by: [By]) -> Text {
+  grouping = Grouping<Row>.new(by, none)
+  grouping.describe(grouping.labels(row))
+}
+
+test "a record's stratum has a label for each chosen field" {
+  expect stratum(Row {}, [:value("site"), :value("shop")]) == "site = pier, shop = 7"
+  expect stratum(Row {}, [:value("amount")]) == "amount = 250.00"
+  expect stratum(Row {}, [:bands("amount", 4)]) == "250.00 <= amount <= 499.99"
+  expect stratum(Row { amount: 249.99 }, [:bands("amount", 4)]) == "0.00 <= amount <= 249.99"
+  expect stratum(Row {}, [:bands("heat", 5)]) == "20 <= heat < 40"
+  expect stratum(Row {}, []) == "all records"
+}
+
+test "a missing value has a stratum of its own" {
+  expect stratum(Row { heat: none }, [:bands("heat", 5)]) == "heat is missing"
+  grouping = Grouping<Row>.new([:value("site")], none)
+  site: Text = each("", "none", "missing")
+  expect grouping.labels(Row { site: none }) != grouping.labels(Row { site })
+}
+
+test "the top of a range that's reported rounded down is still in the last band" {
+  expect Grouping<Row>.new([:bands("fortune", 3)], none).labels(Row {}) == [:band(2)]
+}
+
+test "a field that can't serve is refused by name" {
+  expect stratum(Row {}, [:value("colour")]) fails :no_such_field("colour")
+  expect stratum(Row {}, [:value("tags")]) fails :unsupported("tags")
+  expect stratum(Row {}, [:value("heat")]) fails :needs_bands("heat")
+  expect stratum(Row {}, [:bands("site", 2)]) fails :not_a_number("site")
+  expect stratum(Row {}, [:bands("shop", 2)]) fails :no_range("shop")
+  expect stratum(Row {}, [:bands("raw", 2)]) fails :no_range("raw")
+  expect Grouping<Row>.new([], "site") fails :not_a_number("site")
+  expect Grouping<Row>.new([], "colour") fails :no_such_field("colour")
+}
+
+test "a refusal's message names the field" {
+  name = "colour"
+  error: FieldError = each(
+    :no_such_field(name),
+    :unsupported(name),
+    :not_a_number(name),
+    :no_range(name),
+    :needs_bands(name),
+  )
+
+  expect "{error}".contains(name)
+}
+
+test "a measurement is in the field's own units, and needs no range" {
+  expect Grouping<Row>.new([], "amount").measurement(Row { amount: 12.5 }) == 12.5
+  expect Grouping<Row>.new([], "shop").measurement(Row {}) == 7.0
+  expect Grouping<Row>.new([], "heat").measurement(Row {}) == 21.5
+  expect Grouping<Row>.new([], "heat").measurement(Row { heat: none }) is none
+  expect Grouping<Row>.new([], none).measurement(Row {}) is none
+}
