@@ -81,6 +81,6 @@ spec fn is_ranked<T: Owned>(strata: [Stratum<T>], ranking: Ranking) -> Bool {
     and every at, stratum in strata { ranking.losses[at] == stratum.loss() }
 }
 
-pub spec fn seen_at<T: Owned>(strata: [Stratum<T>], at: Int) -> Int {
+spec fn seen_at<T: Owned>(strata: [Stratum<T>], at: Int) -> Int {
   if 0 <= at < strata.size { strata[at].seen() } else { 0 }
 }

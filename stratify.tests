@@ -1,0 +1,115 @@
+type Region = north | south | east
+type Amount = Int where 0 <= it <= 99
+
+data Sale { region: Region, amount: Amount, id: Int = 0 }
+
+fn sampler_of(sales: [Sale], capacity: Capacity, seed: Int = 1) -> Sampler<Sale> {
+  by: List<By> = [:value("region"), :bands("amount", 2)]
+  var sampler = Sampler<Sale>.new(Plan { by, spread_of: "amount", capacity, seed })
+  for id, sale in sales { sampler.add(Sale { ..sale, id }) }
+  sampler
+}
+
+fn sales_in(region: Region, amounts: [Amount]) -> List<Sale> {
+  amounts.map(amount => Sale { region, amount })
+}
+
+test "a stratum reports its labels, counts, spread and weight" {
+  sampler = sampler_of(sales_in(:north, [10, 30, 10, 30, 10, 30]) + sales_in(:east, [70]), 4)
+  [north, east] = sampler.strata() else panic("there are two strata")
+  expect north.labels == [:value("north"), :band(0)]
+  expect north.name == "region = north, 0 <= amount <= 49"
+  expect north.seen == 6 and north.slots == 3 and north.weight() == 2.0
+  expect (north.spread - 10.0).abs() < 1e-12
+  expect east.records == [Sale { region: :east, amount: 70, id: 6 }] and east.weight() == 1.0
+  expect sampler.seen_in([:value("south"), :band(0)]) == 0
+}
+
+test "an empty stream has no strata" {
+  expect sampler_of([], 3).strata().is_empty() and sampler_of([], 3).sample().is_empty()
+}
+
+test "every record is kept until the slots run out" {
+  strata = sampler_of(sales_in(:north, [1]) + sales_in(:south, [2, 3]), 10).strata()
+  expect strata.map(stratum => (stratum.slots, stratum.records.size)) == [(8, 1), (2, 2)]
+}
+
+test "a weighted sample is refused if it would leave a stratum out" {
+  sampler = sampler_of(sales_in(:north, [1, 99]) + sales_in(:south, [2, 3]), 2)
+  expect sampler.sample() fails TooManyStrata { strata: 3, capacity: 2 }
+  expect sampler.strata()[2].seen == 2 and sampler.strata()[2].weight() is none
+  expect "{TooManyStrata { strata: 3, capacity: 2 }}" == "a capacity of 2 is too small for 3 strata"
+}
+
+test "the report agrees with a plain grouping of the whole stream" (sales: List<Sale>, seed: Int) {
+  capacity = each(1, 2, 5, 6, 9)
+  sampler = sampler_of(sales, capacity, seed)
+  var groups = Map<(Region, Bool), List<Sale>>()
+  for id, sale in sales {
+    groups.get_or_insert((sale.region, sale.amount >= 50), []).push(Sale { ..sale, id })
+  }
+
+  strata = sampler.strata()
+  expect strata.size == groups.size
+  for at, members in groups.values() {
+    records = strata[at].records
+    expect strata[at].seen == members.size and sampler.seen_in(strata[at].labels) == members.size
+    expect members.all(sale => sampler.labels_of(sale) == strata[at].labels)
+    expect records.all(sale => members.has(sale)) and Set.of(records).size == records.size
+    if groups.size > capacity { continue }
+    weighted = sampler.sample().filter(entry => members.has(entry.record))
+    expect weighted.map(entry => entry.record) == records
+    expect (weighted.sum(entry => entry.weight) - F64(members.size)).abs() < 1e-9
+  }
+}
+
+// The north has the stream to itself, and then the south outgrows it while the east trickles in.
+fn shifting_stream() -> List<Sale> {
+  List.filled_by(150, at => if at < 50 {
+    Sale { region: :north, amount: at % 9 }
+  } else if at % 10 == 5 {
+    Sale { region: :east, amount: 50 + at % 7 }
+  } else {
+    Sale { region: :south, amount: at * 7 % 50 }
+  })
+}
+
+test "over many seeds, each record is sampled as often as the rest of its stratum" {
+  sales = shifting_stream()
+  runs = 2000
+  var times_sampled = List.filled(sales.size, 0)
+  for seed in 0..runs {
+    for entry in sampler_of(sales, 12, seed).sample() { times_sampled[entry.record.id] += 1 }
+  }
+
+  strata = sampler_of(sales, 12).strata()
+  expect strata.map(stratum => stratum.slots) == [1, 10, 1]
+  for id, sale in sales {
+    stratum = strata.first_where(s => s.records[0].region == sale.region) else panic("it's there")
+    chance = F64(stratum.slots) / F64(stratum.seen)
+    error = (F64(runs) * chance * (1.0 - chance)).sqrt()
+    expect (F64(times_sampled[id]) - F64(runs) * chance).abs() < 4.5 * error
+  }
+}
+
+test "the seed decides the sample, and looking at it along the way changes nothing" {
+  sales = shifting_stream()
+  var watched = sampler_of([], 12)
+  for id, sale in sales {
+    watched.add(Sale { ..sale, id })
+    expect watched.sample() == watched.sample()
+  }
+
+  expect watched.sample() == sampler_of(sales, 12).sample()
+  expect watched.sample() != sampler_of(sales, 12, seed: 2).sample()
+}
+
+test "with no field to measure, slots go by size" {
+  var sampler =
+    Sampler<Sale>.new(Plan { by: [:value("region")], spread_of: none, capacity: 20, seed: 1 })
+  for at in 0..4000 {
+    sampler.add(Sale { region: if at % 4 == 3 { :south } else { :north }, amount: 0 })
+  }
+
+  expect sampler.strata().map(stratum => stratum.slots) == [15, 5]
+}
