@@ -113,3 +113,42 @@ test "with no field to measure, slots go by size" {
 
   expect sampler.strata().map(stratum => stratum.slots) == [15, 5]
 }
+
+// Equal chances would also allow a sample of neighbors, whose estimates would swing widely on a
+// stream that drifts.
+test "an estimated total is unbiased, and as steady as the textbook's" {
+  sales = List.filled_by(200, at => if at < 60 {
+    Sale { region: :north, amount: at / 3 }
+  } else {
+    Sale { region: :south, amount: (at - 60) / 3 }
+  })
+
+  total = F64(sales.sum(sale => Int(sale.amount)))
+  errors = List.filled_by(1000, seed => {
+    sampler_of(sales, 20, seed).sample().sum(entry => entry.weight * F64(entry.record.amount))
+      - total
+  })
+
+  // This is the variance if each stratum's sample were drawn from it all at once.
+  textbook = sampler_of(sales, 20).strata().sum(stratum => {
+    (seen, slots) = (F64(stratum.seen), F64(stratum.slots))
+    (seen * stratum.spread).powi(2) / slots * (seen - slots) / (seen - 1.0)
+  })
+
+  expect (errors.sum() / 1000.0).abs() < 4.0 * (textbook / 1000.0).sqrt()
+  expect errors.sum(error => error * error) / 1000.0 < 1.15 * textbook
+}
+
+test "a capacity or a count of bands costs nothing until it's used" {
+  plan = Plan {
+    by: [:bands("amount", 1 << 56)],
+    spread_of: none,
+    capacity: Int.max_value(),
+    seed: -1,
+  }
+
+  var sampler = Sampler<Sale>.new(plan)
+  for sale in sales_in(:east, [99, 0, 99]) { sampler.add(sale) }
+  expect sampler.strata().map(stratum => stratum.name) == ["amount = 99", "amount = 0"]
+  expect sampler.strata().sum(stratum => stratum.slots) == Int.max_value()
+}
