@@ -13,3 +13,14 @@
 4. Every record seen is counted in exactly one stratum, and can only be sampled there.
 5. A stratum's weights add up to the number of records seen in it.
 6. A slot is always taken from the stratum where Neyman allocation values it least.
+
+## Other rules
+- A stratum's spread is the standard deviation of all its records, sampled or not, with n as the divisor.
+- A record whose measured field is none, infinite or NaN is counted and sampled like any other, but adds nothing to the spread.
+- Neyman allocation gives a stratum with no spread just one slot, once other strata can use the rest. Strata with no spread share what's left in proportion to their sizes.
+- If two strata would lose the same by giving up a slot, the one that appeared later does.
+- A value on the edge between two bands is in the upper one. A range with fewer values than bands gets a band for each value.
+- If several `where`s bound a field, the narrowest range counts. An integer type of up to 32 bits is a range by itself, but of Int, u64 and i128 only u64's 0 counts. A bound beyond 2^64 either way isn't read for an integer or a Decimal.
+- A variant is grouped by its case alone, whatever the case holds.
+- Only a record's own fields can be chosen, and not those of a record inside it.
+- A plan with nothing in `by` has one stratum, for all records.

@@ -20,8 +20,8 @@ pub type Label = grouping.Label
 // Why a field can't be used as the plan asks.
 pub type FieldError = grouping.FieldError
 
-// A `data` record needs nothing. A `pub type` with private fields has to allow them to be read,
-// with the line `pub Invoice is stratify.Readable { may read }`.
+// A `data` record needs nothing. One that's declared with `type` has private fields, and has to
+// allow them to be read, with the line `Invoice is stratify.Readable { may read }`.
 pub trait Readable = fields.Readable
 
 // Both are at least 1.

@@ -108,3 +108,21 @@ test "a record may have other fields, which can't be chosen" {
   expect find_field<Others>(each("tags", "numbers"))?.kind == :unsupported
   expect find_field<Others>("colour") is none
 }
+
+type Widths { a: u16 = 1, b: u32 = 2, c: i16 = -3, d: i32 = -4, e: u64 = 5, f: i128 = -6 }
+
+Widths is Readable { may read }
+
+test "an integer type of up to 32 bits is its own range" {
+  (name, value, kind) = each(
+    ("a", 1, integers(0, 65_535)),
+    ("b", 2, integers(0, 4_294_967_295)),
+    ("c", -3, integers(-32_768, 32_767)),
+    ("d", -4, integers(-2_147_483_648, 2_147_483_647)),
+    ("e", 5, integers(0, none)),
+    ("f", -6, integers(none, none)),
+  )
+
+  expect find_field<Widths>(name)?.kind == kind
+  expect value_of(Widths {}, name) == :exact(value)
+}
