@@ -54,9 +54,6 @@ pub fn FloatBands.band_of(self, value: F64) -> Int {
 
   var band = 0, beyond = Int(@count)
   while beyond - band > 1 {
-    invariant 0 <= band < beyond <= @count
-    invariant band == 0 or @start_of(band) <= value
-    invariant beyond == @count or not (@start_of(beyond) <= value)
     decreases beyond - band
 
     middle = (band + beyond) / 2

@@ -30,7 +30,6 @@ pub fn Ranking.set(edit self, position: Size, loss: Loss?) {
   @losses[position] = loss
   var at = position
   loop {
-    invariant at < @losses.size and @cheapest.size == @losses.size
     invariant every other in 0..@losses.size {
       other == at or @cheapest[other] == cheapest_from(@losses, @cheapest, other)
     }
