@@ -75,6 +75,6 @@ The proofs of `new` and `add` are checked for the record type in proved.stet.
 
 ## What's only tested
 - **Every record in a stratum has the same chance.** On short streams, the tests follow every outcome of every random choice and add up each record's chance. On longer ones, they count over many seeds.
-- The slots come within one of Neyman's shares on a long stream, whether its strata are mixed or come one after another.
+- On a long stream with steady spreads, the slots come within one of Neyman's shares, whether its strata are mixed or come one after another.
 - Weights, and the bias and variance of an estimated total.
 - Reading fields and their ranges, giving a record its labels, and that a sampled record is reported under its own stratum.
