@@ -60,3 +60,52 @@ test "every record has the same chance, after any nine offers and evictions" {
 test "every record has the same chance when a reservoir shrinks and grows back" {
   expect is_fair(each("+++-++++++++", "+++++---++++++-+++", "++-+++-+++++-++", "+++-++-++-+++"))
 }
+
+// A long stream has too many outcomes to follow from its start, so the tests below reach a large
+// reservoir with seeded dice, and follow every outcome of one more step.
+//
+// It holds `size` of `seen` records just after its last eviction, and is then offered `more`.
+fn large_reservoir(size: Size, seen: Size, more: Size) -> Reservoir<Int> {
+  var rng = random.new(1)
+  play(steps_of("+".repeat(seen) + "-".repeat(seen - size) + "+".repeat(more)), edit rng)
+}
+
+// How many records each one stands for, by the equation at the top of reservoir.stet. Chances are
+// equal if a record's weight starts at 1 on average, and no step changes its average.
+fn add_weights(edit weights: [F64], reservoir: Reservoir<Int>, likelihood: F64) {
+  rate = F64(reservoir.earns) / F64(reservoir.price)
+  fraction = F64(reservoir.credit) / F64(reservoir.price)
+  for record in reservoir.kept { weights[record] += likelihood / rate }
+  if reservoir.runner_up is some(record) { weights[record] += likelihood * fraction / rate }
+}
+
+type Action = offer | evict | sample
+
+test "no step changes a record's average weight, in a large reservoir or a long stream" {
+  (size, seen) = each((2, 1000), (31, 200), (40, 230), (70, 5000))
+  before = large_reservoir(size, seen, each(0, 1, 5, 71, 499))
+  action = each(Action.all)
+
+  var dice = EveryOutcome.new(), weights = List.filled(before.seen + 1, 0.0)
+  loop {
+    var after = copy before
+    match action {
+      :offer => after.offer(before.seen, edit dice)
+      :evict => after.evict(edit dice)
+      :sample => {
+        sample = before.sample(edit dice)
+        for record in sample {
+          weights[record] += dice.likelihood * F64(before.seen) / F64(sample.size)
+        }
+      }
+    }
+
+    if action != :sample { add_weights(edit weights, after, dice.likelihood) }
+    if not dice.advance() { break }
+  }
+
+  var fair = List.filled(before.seen + 1, 0.0)
+  add_weights(edit fair, before, 1.0)
+  if action == :offer { fair[before.seen] = 1.0 }
+  expect every record in 0..fair.size { (weights[record] - fair[record]).abs() < 1e-8 }
+}
