@@ -152,3 +152,43 @@ test "a capacity or a count of bands costs nothing until it's used" {
   expect sampler.strata().map(stratum => stratum.name) == ["amount = 99", "amount = 0"]
   expect sampler.strata().sum(stratum => stratum.slots) == Int.max_value()
 }
+
+data Reading { region: Region, heat: F64? }
+
+fn strata_of(readings: [Reading], capacity: Capacity) -> List<Stratum<Reading>> {
+  plan = Plan { by: [:value("region")], spread_of: "heat", capacity, seed: 1 }
+  var sampler = Sampler<Reading>.new(plan)
+  for reading in readings { sampler.add(reading) }
+  sampler.strata()
+}
+
+test "a record with no usable measurement is counted and sampled, but wins no slots" {
+  unusable: F64? = each(none, F64.nan(), F64.infinity(), -F64.infinity())
+  readings = List.filled_by(400, at => if at % 2 == 0 {
+    Reading { region: :north, heat: if at % 4 == 0 { unusable } else { 100.0 } }
+  } else {
+    Reading { region: :south, heat: F64(at % 4) }
+  })
+
+  expect strata_of(readings, 10).map(stratum => (stratum.seen, stratum.slots))
+    == [(200, 1), (200, 9)]
+  expect strata_of(readings, 10)[0].spread == 0.0
+  expect strata_of(readings, 400)[0].records.count(reading => reading.heat != 100.0) == 100
+}
+
+test "a stratum's spread is that of all its measurements" (rows: List<(Region, i16?)>) {
+  readings = rows.map(((region, heat)) => Reading { region, heat: heat.map(value => F64(value)) })
+  for stratum in strata_of(readings, each(1, 3, 50)) {
+    members = readings.filter(reading => stratum.labels == [:value(reading.region.name)])
+    values = members.filter_map(reading => reading.heat)
+    expect stratum.seen == members.size
+    if values.is_empty() {
+      expect stratum.spread == 0.0
+      continue
+    }
+
+    mean = values.sum() / F64(values.size)
+    variance = values.sum(value => (value - mean) * (value - mean)) / F64(values.size)
+    expect (stratum.spread - variance.sqrt()).abs() < 1e-8
+  }
+}
