@@ -5,7 +5,7 @@
 
 import ./dice { Dice }
 import ./neyman { Loss, Spread, loss_of_slot }
-import ./ranking { Ranking }
+import ./ranking { Ranking, gives_way }
 import ./reservoir { Reservoir }
 
 pub type Capacity = Int where it >= 1
@@ -39,11 +39,25 @@ pub fn Pool.new(capacity: Capacity) -> Pool<T> {
 
 // Adds a record to a stratum, or to a new one if `position` is just past the last.
 pub fn Pool.add(edit self, position: Size, take record: T, measurement: F64?, edit dice: any Dice) {
+  spec needs_slot = old @seen >= old @capacity and grows(old @strata, position)
+
   require position <= @strata.size
   claim @capacity == old @capacity and @seen == old @seen + 1
   claim @strata.size == max(old @strata.size, position + 1)
   claim every at, stratum in @strata {
     stratum.seen() == seen_at(old @strata, at) + if at == position { 1 } else { 0 }
+  }
+
+  // Only this stratum may gain a slot, and only the donor gives one up.
+  claim every at, stratum in @strata {
+    stratum.size()
+      == wanted(old @strata, position, at)
+        - Int(needs_slot and @is_donor(old @strata, position, at))
+  }
+
+  // Any other stratum that still has its slots is just as it was.
+  claim every at, before in old @strata {
+    at == position or @strata[at].size() < before.size() or identical(@strata[at], before)
   }
 
   if position == @strata.size {
@@ -68,8 +82,10 @@ fn cheapest_donor<T: Owned>(strata: [Stratum<T>], ranking: Ranking) -> Size {
   proved require is_ranked(strata, ranking)
   proved require any stratum in strata { stratum.size() >= 2 }
   claim result < strata.size and strata[result].size() >= 2
-  claim every stratum in strata {
-    if stratum.loss() is some(loss) { strata[result].loss() is some(least) and least <= loss }
+  claim every at, stratum in strata {
+    if stratum.loss() is some(loss) {
+      strata[result].loss() is some(least) and gives_way(least, result, loss, at)
+    }
   }
 
   donor = ranking.donor() else panic("with more records than strata, one has a slot to spare")
@@ -83,4 +99,32 @@ spec fn is_ranked<T: Owned>(strata: [Stratum<T>], ranking: Ranking) -> Bool {
 
 spec fn seen_at<T: Owned>(strata: [Stratum<T>], at: Int) -> Int {
   if 0 <= at < strata.size { strata[at].seen() } else { 0 }
+}
+
+// Whether the next record earns this stratum a slot, as a new stratum's first always does.
+spec fn grows<T: Owned>(strata: [Stratum<T>], at: Int) -> Bool {
+  not (0 <= at < strata.size) or strata[at].reservoir.is_about_to_grow()
+}
+
+// The size of the stratum `at` if `position` is given a record, and nothing is evicted.
+spec fn wanted<T: Owned>(strata: [Stratum<T>], position: Int, at: Int) -> Int {
+  size = if 0 <= at < strata.size { Int(strata[at].size()) } else { 0 }
+  size + Int(at == position and grows(strata, at))
+}
+
+// Whether the stratum `at` would lose least by giving up one of the slots that it wants, going by
+// the counts and spreads that include the new record.
+spec fn Pool.is_donor(self, before: [Stratum<T>], position: Int, at: Int) -> Bool {
+  if position >= @capacity { return at == position }
+  least = @loss_at(at, wanted(before, position, at)) else return false
+  every other in 0..@strata.size {
+    if @loss_at(other, wanted(before, position, other)) is some(loss) {
+      gives_way(least, at, loss, other)
+    }
+  }
+}
+
+spec fn Pool.loss_at(self, at: Int, slots: Int) -> Loss? {
+  stratum = try @strata.get(at)
+  loss_of_slot(stratum.seen(), stratum.spread.deviation, try Size.of(slots))
 }

@@ -41,6 +41,10 @@ test "a new stratum takes its slot from the stratum with the least to lose" {
   expect sizes_after(6, stream_of("a0 a1 a2 a3 b0 b100 c5 d5")) == [2, 2, 1, 1]
 }
 
+test "of two strata that would lose the same, the later one gives up the slot" {
+  expect sizes_after(6, stream_of("a0 a1 a2 b0 b1 b2 c5")) == [3, 2, 1]
+}
+
 test "with more strata than slots, those that came first keep one each" {
   expect sizes_after(2, stream_of("a0 a9 b0 c0 c50 c99 d1 a4 c7")) == [1, 1, 0, 0]
 }

@@ -51,7 +51,9 @@ pub fn Ranking.donor(self) -> Donor? {
   }
 
   claim every at in 0..@losses.size {
-    if @losses[at] is some(loss) { result is some(donor) and donor.loss <= loss }
+    if @losses[at] is some(loss) {
+      result is some(donor) and gives_way(donor.loss, donor.position, loss, at)
+    }
   }
 
   proof if @losses.size > 0 { names_a_stratum(self, 0) }
@@ -77,9 +79,14 @@ fn cheaper(first: Donor?, second: Donor?) -> Donor? {
   if (a.loss, b.position) < (b.loss, a.position) { a } else { b }
 }
 
+// Whether the stratum at `position` should give up a slot no later than the one at `other`.
+pub spec fn gives_way(loss: Loss, position: Int, other_loss: Loss, other: Int) -> Bool {
+  loss < other_loss or (loss == other_loss and position >= other)
+}
+
 spec fn is_no_dearer(first: Donor?, second: Donor?) -> Bool {
   b = second else return true
-  first is some(a) and a.loss <= b.loss
+  first is some(a) and gives_way(a.loss, a.position, b.loss, b.position)
 }
 
 proof fn names_a_stratum(ranking: Ranking, at: Size) {

@@ -35,10 +35,13 @@ pub fn Reservoir.new() -> Reservoir<T> {
 
 pub fn Reservoir.size(self) -> Size { @kept.size }
 
+// Whether the next record will earn it another slot.
+pub spec fn Reservoir.is_about_to_grow(self) -> Bool { @credit + @earns >= @price }
+
 // Counts a record and gives it its chance, which may make the reservoir one larger.
 pub fn Reservoir.offer(edit self, take record: T, edit dice: any Dice) {
   claim @seen == old @seen + 1
-  claim (old self).size() <= @size() <= (old self).size() + 1
+  claim @size() == (old self).size() + Int((old self).is_about_to_grow())
   claim if (old self).size() == old @seen { @size() == @seen }
 
   @seen += 1
