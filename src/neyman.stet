@@ -15,11 +15,14 @@ pub fn Spread.add(edit self, measurement: F64) {
   half_gap = measurement / 2.0 - @mean / 2.0
   step = half_gap / count * 2.0
   @mean += step
-  @deviation = (@deviation * ((count - 1.0) / count).sqrt()).hypot(step * (count - 1.0).sqrt())
+  deviation = (@deviation * ((count - 1.0) / count).sqrt()).hypot(step * (count - 1.0).sqrt())
+
+  // No spread is larger than the largest float, but rounding can take it just past that.
+  @deviation = min(deviation, F64.max_value())
 }
 
 // What a stratum would lose by giving up a slot. The second part settles ties, so that strata with
-// no spread share slots in proportion to their sizes. Both are floats as `ordered_bits` gives them.
+// no spread share slots in proportion to their sizes. Both are floats' bits, which sort as they do.
 pub type Loss = (u64, u64)
 
 // Neyman allocation minimizes the variance of an estimated total, to which a stratum contributes
@@ -31,5 +34,13 @@ pub fn loss_of_slot(seen: Size, deviation: F64, slots: Size) -> Loss? {
 
   if slots <= 1 { return none }
   by_size = F64(seen) / (F64(slots) * F64(slots - 1)).sqrt()
-  ((by_size * deviation).ordered_bits(), by_size.ordered_bits())
+  (product_bits(by_size, deviation), by_size.bits())
+}
+
+// The bits of a product that isn't negative. Where a float would overflow, and so tie with others
+// that do, its exponent carries on into the sign's place.
+fn product_bits(by_size: F64, deviation: F64) -> u64 {
+  product = by_size * deviation
+  if product != F64.infinity() { return product.bits() }
+  (by_size / 2.0.powi(64) * deviation).bits() + (64 << 52)
 }

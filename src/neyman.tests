@@ -40,3 +40,27 @@ test "a slot is worth more to a stratum that's larger, more varied or has fewer"
   expect loss(100, 0.0, 5) < loss(101, 0.0, 5)
   expect loss(1_000_000, 0.0, 2) < loss(10, 0.001, 10)
 }
+
+// What the variance of an estimated total grows by with one slot fewer, as a logarithm.
+fn added_variance(seen: Size, deviation: F64, slots: Size) -> F64 {
+  2.0 * (F64(seen).ln() + deviation.ln()) + (1.0 / F64(slots - 1) - 1.0 / F64(slots)).ln()
+}
+
+test "slots are ranked by the variance that losing them would add, at any scale" {
+  var strata = List<(Size, F64, Size)>()
+  for seen in [Size(1_000_003), 1_300_000, 70_000_000_000] {
+    for deviation in [1e-300, 0.7, 1.0, 4e9, 1e306, 1.7e308] {
+      for slots in [Size(2), 3, 40, 41, 900_000] { strata.push((seen, deviation, slots)) }
+    }
+  }
+
+  ranked = strata.sorted_by(((seen, deviation, slots)) => loss(seen, deviation, slots))
+  variances = ranked.map(((seen, deviation, slots)) => added_variance(seen, deviation, slots))
+  expect every at in 1..variances.size { variances[at - 1] < variances[at] }
+}
+
+test "the spread of the very largest measurements is finite" {
+  top = F64.max_value()
+  expect deviation_of(List.filled_by(each(2..200), at => if at % 2 == 0 { top } else { -top }))
+    .is_finite()
+}
