@@ -8,6 +8,7 @@ import random { Rng }
 import ./src/bands
 import ./src/fields
 import ./src/grouping { Grouping }
+import ./src/neyman { Spread }
 import ./src/pool { Pool }
 
 // How a field divides the records: `:value("region")` makes a group for each value, and
@@ -100,6 +101,10 @@ pub fn Sampler.seen_in(self, labels: [Label]) -> Size {
   if @names.position(labels) is some(at) { @pool.strata[at].seen() } else { 0 }
 }
 
+spec fn Sampler.spread_in(self, labels: [Label]) -> Spread {
+  if @names.position(labels) is some(at) { @pool.strata[at].spread } else { Spread.new() }
+}
+
 // The labels of the stratum that a record belongs to, whether or not it has been added.
 pub fn Sampler.labels_of<R: Owned + record of Readable>(self, record: R) -> List<Label> {
   @grouping.labels(record)
@@ -107,10 +112,18 @@ pub fn Sampler.labels_of<R: Owned + record of Readable>(self, record: R) -> List
 
 pub fn Sampler.add<R: Owned + record of Readable>(edit self, take record: R) {
   spec own_labels = (old self).labels_of(old record)
+  spec measured = (old @grouping).measurement(old record)
 
   claim @seen() == (old self).seen() + 1 and @capacity() == (old self).capacity()
   claim every other: List<Label> {
     @seen_in(other) == (old self).seen_in(other) + if other == own_labels { 1 } else { 0 }
+  }
+
+  claim every other: List<Label> {
+    identical(
+      @spread_in(other),
+      (old self).spread_in(other).including(if other == own_labels { measured } else { none }),
+    )
   }
 
   labels = @labels_of(record)
@@ -125,6 +138,10 @@ pub fn Sampler.add<R: Owned + record of Readable>(edit self, take record: R) {
 pub fn Sampler.strata<R: Owned + Copy>(self) -> List<Stratum<R>> {
   claim result.size == @names.size and result.sum(stratum => stratum.seen) == @seen()
   claim every stratum in result { stratum.seen == @seen_in(stratum.labels) }
+  claim every stratum in result {
+    identical(stratum.spread, @spread_in(stratum.labels).deviation)
+  }
+
   claim result.sum(stratum => stratum.records.size) == min(@seen(), @capacity())
   claim if @seen() > 0 { result.sum(stratum => stratum.slots) == @capacity() }
   claim every at, stratum in result { stratum.records.is_empty() == (at >= @capacity()) }

@@ -5,20 +5,26 @@ pub type Spread { count: Size, mean: F64, pub readonly deviation: F64 }
 
 pub fn Spread.new() -> Spread { Spread { count: 0, mean: 0.0, deviation: 0.0 } }
 
-// Leaves out an infinity or a NaN, since one would hide the spread of all the others.
-pub fn Spread.add(edit self, measurement: F64) {
-  if not measurement.is_finite() { return }
-  @count += 1
-  count = F64(@count)
+// The spread after one more record. It leaves out a measurement that's missing, and an infinity or
+// a NaN, since one would hide the spread of all the others.
+pub fn Spread.including(self, measurement: F64?) -> Spread {
+  claim if measurement is some(value) and value.is_finite() {
+    result.count == @count + 1
+  } else {
+    identical(result, self)
+  }
+
+  value = measurement else return self
+  if not value.is_finite() { return self }
+  count = F64(@count + 1)
 
   // Nothing is squared and the gap is halved, so that very large measurements don't overflow.
-  half_gap = measurement / 2.0 - @mean / 2.0
+  half_gap = value / 2.0 - @mean / 2.0
   step = half_gap / count * 2.0
-  @mean += step
   deviation = (@deviation * ((count - 1.0) / count).sqrt()).hypot(step * (count - 1.0).sqrt())
 
   // No spread is larger than the largest float, but rounding can take it just past that.
-  @deviation = min(deviation, F64.max_value())
+  Spread { count: @count + 1, mean: @mean + step, deviation: min(deviation, F64.max_value()) }
 }
 
 // What a stratum would lose by giving up a slot. The second part settles ties, so that strata with

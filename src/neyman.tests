@@ -1,6 +1,6 @@
 fn deviation_of(measurements: [F64]) -> F64 {
   var spread = Spread.new()
-  for measurement in measurements { spread.add(measurement) }
+  for measurement in measurements { spread = spread.including(measurement) }
   spread.deviation
 }
 

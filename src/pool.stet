@@ -48,6 +48,13 @@ pub fn Pool.add(edit self, position: Size, take record: T, measurement: F64?, ed
     stratum.seen() == seen_at(old @strata, at) + if at == position { 1 } else { 0 }
   }
 
+  claim every at, stratum in @strata {
+    identical(
+      stratum.spread,
+      spread_at(old @strata, at).including(if at == position { measurement } else { none }),
+    )
+  }
+
   // Only this stratum may gain a slot, and only the donor gives one up.
   claim every at, stratum in @strata {
     stratum.size()
@@ -67,7 +74,7 @@ pub fn Pool.add(edit self, position: Size, take record: T, measurement: F64?, ed
 
   @seen += 1
   size_before = @strata[position].size()
-  if measurement is some(value) { @strata[position].spread.add(value) }
+  @strata[position].spread = @strata[position].spread.including(measurement)
   @strata[position].reservoir.offer(record, edit dice)
   @ranking.set(position, @strata[position].loss())
   if @seen <= @capacity or @strata[position].size() == size_before { return }
@@ -99,6 +106,10 @@ spec fn is_ranked<T: Owned>(strata: [Stratum<T>], ranking: Ranking) -> Bool {
 
 spec fn seen_at<T: Owned>(strata: [Stratum<T>], at: Int) -> Int {
   if 0 <= at < strata.size { strata[at].seen() } else { 0 }
+}
+
+spec fn spread_at<T: Owned>(strata: [Stratum<T>], at: Int) -> Spread {
+  if 0 <= at < strata.size { strata[at].spread } else { Spread.new() }
 }
 
 // Whether the next record earns this stratum a slot, as a new stratum's first always does.
