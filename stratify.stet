@@ -105,6 +105,11 @@ spec fn Sampler.spread_in(self, labels: [Label]) -> Spread {
   if @names.position(labels) is some(at) { @pool.strata[at].spread } else { Spread.new() }
 }
 
+// How many times the stratum that has these labels holds a record, and so could report it.
+pub spec fn Sampler.copies_in(self, labels: [Label], record: R) -> Int {
+  if @names.position(labels) is some(at) { @pool.strata[at].reservoir.copies_of(record) } else { 0 }
+}
+
 // The labels of the stratum that a record belongs to, whether or not it has been added.
 pub fn Sampler.labels_of<R: Owned + record of Readable>(self, record: R) -> List<Label> {
   @grouping.labels(record)
@@ -124,6 +129,15 @@ pub fn Sampler.add<R: Owned + record of Readable>(edit self, take record: R) {
       @spread_in(other),
       (old self).spread_in(other).including(if other == own_labels { measured } else { none }),
     )
+  }
+
+  claim identical(@grouping, old @grouping)
+  claim every labels: List<Label> {
+    every other: R {
+      @copies_in(labels, other)
+        <= (old self).copies_in(labels, other)
+          + Int(labels == own_labels and identical(other, record))
+    }
   }
 
   labels = @labels_of(record)
@@ -148,6 +162,13 @@ pub fn Sampler.strata<R: Owned + Copy>(self) -> List<Stratum<R>> {
   claim every stratum in result {
     stratum.records.size <= stratum.slots
       and (@seen() < @capacity() or stratum.records.size == stratum.slots)
+  }
+
+  claim result.all_distinct(stratum => stratum.labels)
+  claim every stratum in result {
+    every record: R {
+      stratum.records.count_of(record) <= @copies_in(stratum.labels, record)
+    }
   }
 
   empty_slots = max(@capacity() - @seen(), 0)

@@ -32,7 +32,7 @@ pub type Pool<T: Owned> {
   claim @strata.size <= @seen and is_ranked(@strata, @ranking)
 
 pub fn Pool.new(capacity: Capacity) -> Pool<T> {
-  claim result.capacity == capacity and result.seen == 0
+  claim result.capacity == capacity and result.seen == 0 and result.strata.is_empty()
 
   Pool { capacity, seen: 0, strata: [], ranking: Ranking.new() }
 }
@@ -53,6 +53,14 @@ pub fn Pool.add(edit self, position: Size, take record: T, measurement: F64?, ed
       stratum.spread,
       spread_at(old @strata, at).including(if at == position { measurement } else { none }),
     )
+  }
+
+  // The record goes nowhere else, and no other is copied or moved.
+  claim every at, stratum in @strata {
+    every other: T {
+      stratum.reservoir.copies_of(other)
+        <= copies_at(old @strata, at, other) + Int(at == position and identical(other, record))
+    }
   }
 
   // Only this stratum may gain a slot, and only the donor gives one up.
@@ -110,6 +118,10 @@ spec fn seen_at<T: Owned>(strata: [Stratum<T>], at: Int) -> Int {
 
 spec fn spread_at<T: Owned>(strata: [Stratum<T>], at: Int) -> Spread {
   if 0 <= at < strata.size { strata[at].spread } else { Spread.new() }
+}
+
+spec fn copies_at<T: Owned>(strata: [Stratum<T>], at: Int, record: T) -> Int {
+  if 0 <= at < strata.size { strata[at].reservoir.copies_of(record) } else { 0 }
 }
 
 // Whether the next record earns this stratum a slot, as a new stratum's first always does.

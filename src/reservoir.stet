@@ -35,6 +35,11 @@ pub fn Reservoir.new() -> Reservoir<T> {
 
 pub fn Reservoir.size(self) -> Size { @kept.size }
 
+// How many times it holds a record, whether kept or as the runner-up.
+pub spec fn Reservoir.copies_of(self, record: T) -> Int {
+  @kept.count_of(record) + Int(@runner_up is some(held) and identical(held, record))
+}
+
 // Whether the next record will earn it another slot.
 pub spec fn Reservoir.is_about_to_grow(self) -> Bool { @credit + @earns >= @price }
 
@@ -43,6 +48,9 @@ pub fn Reservoir.offer(edit self, take record: T, edit dice: any Dice) {
   claim @seen == old @seen + 1
   claim @size() == (old self).size() + Int((old self).is_about_to_grow())
   claim if (old self).size() == old @seen { @size() == @seen }
+  claim every other: T {
+    @copies_of(other) <= (old self).copies_of(other) + Int(identical(other, record))
+  }
 
   @seen += 1
   credit = @credit + @earns
@@ -67,6 +75,7 @@ pub fn Reservoir.offer(edit self, take record: T, edit dice: any Dice) {
 pub fn Reservoir.evict(edit self, edit dice: any Dice) {
   require @size() >= 1
   claim @seen == old @seen and @size() == (old self).size() - 1
+  claim every record: T { @copies_of(record) <= (old self).copies_of(record) }
 
   place = @place_for_runner_up(edit dice)
   if @runner_up.take() is some(record) and place is some(at) { @kept[at] = record }
@@ -79,6 +88,7 @@ pub fn Reservoir.evict(edit self, edit dice: any Dice) {
 // Returns `size()` records. Each record seen is among them with a chance of `size()` in `seen`.
 pub fn Reservoir.sample<T: Owned + Copy>(self, edit dice: any Dice) -> List<T> {
   claim result.size == @size()
+  claim every record: T { result.count_of(record) <= @copies_of(record) }
 
   var records = copy @kept
   if @place_for_runner_up(edit dice) is some(at) and @runner_up is some(record) {
