@@ -1,7 +1,7 @@
 // Code that reads a record's fields is only proved for a record type that something gives it, so
 // this file gives it one. The package's users can't import it.
 
-import ./stratify { Label, Plan, Sampler }
+import ./stratify { Label, Plan, Sampler, Stratum, Weighted }
 
 pub type Usd = Decimal(2)
 pub type Amount = Usd where 0 <= it < 10_000
@@ -41,5 +41,52 @@ spec fn holds_only(sampler: Sampler<Invoice>, added: [Invoice]) -> Bool {
         or (sampler.copies_in(labels, invoice) <= added.count_of(invoice)
           and sampler.labels_of(invoice) == labels)
     }
+  }
+}
+
+pub fn sample_of(plan: Plan, invoices: [Invoice]) -> List<Weighted<Invoice>> {
+  // The sample as a whole has no invoice more often than it was added.
+  claim if succeeds {
+    every invoice: Invoice { times_in(result, invoice) <= invoices.count_of(invoice) }
+  }
+
+  sampler = sample_all(plan, invoices)
+  sample = sampler.sample()
+  spec strata = sampler.strata()
+  prove every invoice: Invoice { times_in(sample, invoice) <= invoices.count_of(invoice) } by {
+    prove every stratum in strata {
+      stratum.records.count_of(invoice) == 0
+        or (stratum.records.count_of(invoice) <= invoices.count_of(invoice)
+          and stratum.labels == sampler.labels_of(invoice))
+    }
+
+    in_one_stratum(strata, invoice, invoices.count_of(invoice))
+  }
+
+  sample
+}
+
+spec fn times_in(sample: [Weighted<Invoice>], invoice: Invoice) -> Int {
+  sample.count(entry => identical(entry.record, invoice))
+}
+
+proof fn in_one_stratum(strata: [Stratum<Invoice>], invoice: Invoice, most: Int) {
+  require most >= 0, every stratum in strata { stratum.records.count_of(invoice) <= most }
+  require every at, stratum in strata {
+    every earlier in strata[..at] {
+      stratum.records.count_of(invoice) == 0 or earlier.records.count_of(invoice) == 0
+    }
+  }
+
+  claim times_in(strata.flat_map(stratum => stratum.weighted()), invoice) <= most
+  decreases strata.size
+
+  if strata.last() is some(last) {
+    in_one_stratum(
+      strata[..strata.size - 1],
+      invoice,
+      if last.records.count_of(invoice) > 0 { 0 } else { most },
+    )
+    prove times_in(last.weighted(), invoice) == last.records.count_of(invoice)
   }
 }

@@ -57,10 +57,18 @@ pub data Stratum<R: Owned> {
 
 // How many records each sampled one stands for, or none if the stratum has no slot.
 pub fn Stratum.weight(self) -> F64? {
+  claim (result is none) == @records.is_empty()
+  claim if result is some(weight) { identical(weight, F64(@seen) / F64(@records.size)) }
+
   if @records.is_empty() { none } else { F64(@seen) / F64(@records.size) }
 }
 
 pub data Weighted<R: Owned> { record: R, weight: F64 }
+
+// A stratum's records, which share all that it has seen equally between them.
+pub spec fn Stratum.weighted<R: Owned + Copy>(self) -> [Weighted<R>] {
+  @records.map(record => Weighted { record, weight: F64(@seen) / F64(@records.size) })
+}
 
 // Some strata have no slot, so the sample doesn't stand for the whole stream.
 pub data TooManyStrata { strata: Size, capacity: Capacity }
@@ -197,10 +205,22 @@ pub fn Sampler.sample<R: Owned + Copy>(self) -> List<Weighted<R>> fails TooManyS
   claim fails == (@names.size > @capacity())
   claim if succeeds { result.size == min(@seen(), @capacity()) }
 
+  claim if succeeds {
+    identical(result, @strata().flat_map(stratum => stratum.weighted()))
+  }
+
   var sample = List<Weighted<R>>()
-  for stratum in take @strata() {
+  spec strata = @strata()
+  for at, stratum in take @strata() {
+    invariant identical(sample, strata[..at].flat_map(done => done.weighted()))
+
+    spec before = sample
     weight = stratum.weight() else fail TooManyStrata { strata: @names.size, capacity: @capacity() }
-    for record in take stratum.records { sample.push(Weighted { record, weight }) }
+    for place, record in take stratum.records {
+      invariant identical(sample, before + strata[at].weighted()[..place])
+
+      sample.push(Weighted { record, weight })
+    }
   }
 
   sample
