@@ -10,9 +10,14 @@
 //
 //     chance of being kept + chance of being the runner-up * fraction = rate
 //
+// proofs/fairness.stet proves that, and that it gives every record the same chance in a sample.
+//
 // The counts never depend on the dice, so choosing evictions by them can't favor any record.
 
+part proofs/fairness, proofs/forecast
+
 import ./dice { Dice }
+import ./proofs/fraction { Fraction, mix, whole }
 
 // The rate is `earns / price`, and the fraction is `credit / price`.
 pub type Reservoir<T: Owned> {
