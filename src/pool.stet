@@ -3,10 +3,13 @@
 // A reservoir grows when its stratum first appears, and whenever it can fairly hold another record.
 // If that takes the pool over its capacity, Neyman allocation says who gives up a slot.
 
+part proofs/fixed_sizes
+
+import random
 import ./dice { Dice }
 import ./neyman { Loss, Spread, loss_of_slot }
 import ./ranking { Ranking, gives_way }
-import ./reservoir { Reservoir }
+import ./reservoir { Counts, Reservoir }
 
 pub type Capacity = Int where it >= 1
 
@@ -39,7 +42,8 @@ pub fn Pool.new(capacity: Capacity) -> Pool<T> {
 
 // Adds a record to a stratum, or to a new one if `position` is just past the last.
 pub fn Pool.add(edit self, position: Size, take record: T, measurement: F64?, edit dice: any Dice) {
-  spec needs_slot = old @seen >= old @capacity and grows(old @strata, position)
+  spec grows = wanted(old @strata, position, position).size > counts_at(old @strata, position).size
+  spec needs_slot = grows and old @seen >= old @capacity
 
   require position <= @strata.size
   claim @capacity == old @capacity and @seen == old @seen + 1
@@ -65,9 +69,12 @@ pub fn Pool.add(edit self, position: Size, take record: T, measurement: F64?, ed
 
   // Only this stratum may gain a slot, and only the donor gives one up.
   claim every at, stratum in @strata {
-    stratum.size()
-      == wanted(old @strata, position, at)
-        - Int(needs_slot and @is_donor(old @strata, position, at))
+    stratum.reservoir.counts()
+      == if needs_slot and @is_donor(old @strata, position, at) {
+        wanted(old @strata, position, at).after_eviction()
+      } else {
+        wanted(old @strata, position, at)
+      }
   }
 
   // Any other stratum that still has its slots is just as it was.
@@ -124,24 +131,22 @@ spec fn copies_at<T: Owned>(strata: [Stratum<T>], at: Int, record: T) -> Int {
   if 0 <= at < strata.size { strata[at].reservoir.copies_of(record) } else { 0 }
 }
 
-// Whether the next record earns this stratum a slot, as a new stratum's first always does.
-spec fn grows<T: Owned>(strata: [Stratum<T>], at: Int) -> Bool {
-  not (0 <= at < strata.size) or strata[at].reservoir.is_about_to_grow()
+spec fn counts_at<T: Owned>(strata: [Stratum<T>], at: Int) -> Counts {
+  if 0 <= at < strata.size { strata[at].reservoir.counts() } else { Counts {} }
 }
 
-// The size of the stratum `at` if `position` is given a record, and nothing is evicted.
-spec fn wanted<T: Owned>(strata: [Stratum<T>], position: Int, at: Int) -> Int {
-  size = if 0 <= at < strata.size { Int(strata[at].size()) } else { 0 }
-  size + Int(at == position and grows(strata, at))
+// The counts of the stratum `at` if `position` is given a record, and nothing is evicted.
+spec fn wanted<T: Owned>(strata: [Stratum<T>], position: Int, at: Int) -> Counts {
+  if at == position { counts_at(strata, at).after_offer() } else { counts_at(strata, at) }
 }
 
 // Whether the stratum `at` would lose least by giving up one of the slots that it wants, going by
 // the counts and spreads that include the new record.
 spec fn Pool.is_donor(self, before: [Stratum<T>], position: Int, at: Int) -> Bool {
   if position >= @capacity { return at == position }
-  least = @loss_at(at, wanted(before, position, at)) else return false
+  least = @loss_at(at, wanted(before, position, at).size) else return false
   every other in 0..@strata.size {
-    if @loss_at(other, wanted(before, position, other)) is some(loss) {
+    if @loss_at(other, wanted(before, position, other).size) is some(loss) {
       gives_way(least, at, loss, other)
     }
   }

@@ -45,13 +45,36 @@ pub spec fn Reservoir.copies_of(self, record: T) -> Int {
   @kept.count_of(record) + Int(@runner_up is some(held) and identical(held, record))
 }
 
-// Whether the next record will earn it another slot.
-pub spec fn Reservoir.is_about_to_grow(self) -> Bool { @credit + @earns >= @price }
+// All that there is to a reservoir but its records. No roll of the dice changes these.
+pub spec data Counts {
+  seen: Int = 0,
+  size: Int = 0,
+  earns: Int = 1,
+  price: Int = 1,
+  credit: Int = 0,
+}
+
+pub spec fn Reservoir.counts(self) -> Counts {
+  Counts { seen: @seen, size: @size(), earns: @earns, price: @price, credit: @credit }
+}
+
+pub spec fn Counts.after_offer(self) -> Counts {
+  if @credit + @earns < @price {
+    return Counts { ..self, seen: @seen + 1, credit: @credit + @earns }
+  }
+
+  Counts { ..self, seen: @seen + 1, size: @size + 1, credit: @credit + @earns - @price }
+}
+
+pub spec fn Counts.after_eviction(self) -> Counts {
+  Counts { seen: @seen, size: @size - 1, earns: @size - 1, price: @seen, credit: 0 }
+}
 
 // Counts a record and gives it its chance, which may make the reservoir one larger.
 pub fn Reservoir.offer(edit self, take record: T, edit dice: any Dice) {
   claim @seen == old @seen + 1
-  claim @size() == (old self).size() + Int((old self).is_about_to_grow())
+  claim (old self).size() <= @size() <= (old self).size() + 1
+  claim @counts() == (old self).counts().after_offer()
   claim if (old self).size() == old @seen { @size() == @seen }
   claim every other: T {
     @copies_of(other) <= (old self).copies_of(other) + Int(identical(other, record))
@@ -80,6 +103,7 @@ pub fn Reservoir.offer(edit self, take record: T, edit dice: any Dice) {
 pub fn Reservoir.evict(edit self, edit dice: any Dice) {
   require @size() >= 1
   claim @seen == old @seen and @size() == (old self).size() - 1
+  claim @counts() == (old self).counts().after_eviction()
   claim every record: T { @copies_of(record) <= (old self).copies_of(record) }
 
   place = @place_for_runner_up(edit dice)

@@ -1,0 +1,56 @@
+// Proves that the dice have no say in which stratum grows or is evicted. The proof in fairness.stet
+// needs that, since it's about offers and evictions that are fixed before any dice are rolled.
+
+part of pool
+
+// A position beyond the last stratum starts a new one.
+pub data Entry { position: Size, measurement: F64? }
+
+// Gives two pools the same stream, with different seeds.
+pub fn fill_twice(
+  capacity: Capacity,
+  stream: [Entry],
+  seeds: (Int, Int),
+) -> (Pool<Int>, Pool<Int>) {
+  claim have_same_counts(result.0, result.1) and result.0.seen == stream.size
+
+  var first = Pool<Int>.new(capacity), first_rng = random.new(seeds.0)
+  var second = Pool<Int>.new(capacity), second_rng = random.new(seeds.1)
+  for id, entry in stream {
+    invariant have_same_counts(first, second) and first.seen == id
+
+    position = min(entry.position, first.strata.size)
+    spec (first_before, second_before) = (first.strata, second.strata)
+    first.add(position, id, entry.measurement, edit first_rng)
+    second.add(position, id, entry.measurement, edit second_rng)
+    prove every at in 0..first.strata.size {
+      wanted(first_before, position, at) == wanted(second_before, position, at)
+    }
+
+    prove every at in 0..first.strata.size {
+      identical(first.strata[at].spread, second.strata[at].spread)
+        and first.strata[at].seen() == second.strata[at].seen()
+    }
+
+    prove every at in 0..first.strata.size {
+      first.loss_at(at, wanted(first_before, position, at).size)
+        == second.loss_at(at, wanted(second_before, position, at).size)
+    }
+
+    prove every at in 0..first.strata.size {
+      first.is_donor(first_before, position, at) == second.is_donor(second_before, position, at)
+    }
+  }
+
+  (first, second)
+}
+
+spec fn have_same_counts(first: Pool<Int>, second: Pool<Int>) -> Bool {
+  first.capacity == second.capacity
+    and first.seen == second.seen
+    and first.strata.size == second.strata.size
+    and every at, stratum in first.strata {
+      stratum.reservoir.counts() == second.strata[at].reservoir.counts()
+        and identical(stratum.spread, second.strata[at].spread)
+    }
+}
