@@ -54,12 +54,6 @@ pub fn sample_of(plan: Plan, invoices: [Invoice]) -> List<Weighted<Invoice>> {
   sample = sampler.sample()
   spec strata = sampler.strata()
   prove every invoice: Invoice { times_in(sample, invoice) <= invoices.count_of(invoice) } by {
-    prove every stratum in strata {
-      stratum.records.count_of(invoice) == 0
-        or (stratum.records.count_of(invoice) <= invoices.count_of(invoice)
-          and stratum.labels == sampler.labels_of(invoice))
-    }
-
     in_one_stratum(strata, invoice, invoices.count_of(invoice))
   }
 
@@ -70,6 +64,7 @@ spec fn times_in(sample: [Weighted<Invoice>], invoice: Invoice) -> Int {
   sample.count(entry => identical(entry.record, invoice))
 }
 
+// If only one stratum has an invoice, the sample has it no more often than that stratum does.
 proof fn in_one_stratum(strata: [Stratum<Invoice>], invoice: Invoice, most: Int) {
   require most >= 0, every stratum in strata { stratum.records.count_of(invoice) <= most }
   require every at, stratum in strata {
@@ -87,6 +82,5 @@ proof fn in_one_stratum(strata: [Stratum<Invoice>], invoice: Invoice, most: Int)
       invoice,
       if last.records.count_of(invoice) > 0 { 0 } else { most },
     )
-    prove times_in(last.weighted(), invoice) == last.records.count_of(invoice)
   }
 }

@@ -49,16 +49,12 @@ fn Run.average(self, rolls: [Int]) -> ProofOnly<Fraction> {
         wins,
         total,
       )
-      proof fraction.equals_carries(
-        mix(won, lost, wins, total),
-        @mixed(rolls, wins, total),
-        @forecast(rolls),
-      )
       proof_only(mix(won, lost, wins, total))
     }
     :needs(:pick(count)) => {
       var sum: ProofOnly<Fraction> = proof_only(whole(0))
       for roll in 0..count {
+        // The outcomes so far add up to their forecasts.
         invariant sum.equals(@summed(rolls, roll))
 
         average = @average(rolls + [roll])
@@ -66,7 +62,6 @@ fn Run.average(self, rolls: [Int]) -> ProofOnly<Fraction> {
         sum = proof_only(sum.plus(average))
       }
 
-      proof fraction.means_agree(sum, @summed(rolls, count), count, @forecast(rolls))
       proof_only(sum.times(1, count))
     }
   }

@@ -218,7 +218,6 @@ proof fn step_is_fair(run: Run, rolls: [Int], next: Attempt) {
         and total == run.reservoir.seen * run.reservoir.earns
     }
 
-    prove mix(run.weight([1]), run.weight([0]), wins, total).equals(now)
     fraction.mix_shifts(run.weight([1]), run.weight([0]), wins, total, now, run.later_offers())
     return
   }
@@ -231,11 +230,6 @@ proof fn step_is_fair(run: Run, rolls: [Int], next: Attempt) {
 proof fn forecast_between_changes(run: Run) {
   claim run.forecast([])
     == run.reservoir.weight(run.record).plus(whole(run.changes.count_of(:offer(run.record))))
-
-  if run.changes.first() is some(first) {
-    count_of_concat([first], run.changes[1..], :offer(run.record))
-    prove run.changes == [first] + run.changes[1..]
-  }
 }
 
 // An offer's odds leave the runner-up its weight, and give the new record a weight of 1.
@@ -268,6 +262,8 @@ proof fn settling_is_fair(reservoir: Reservoir<Int>, record: Int) {
   (size, seen, kept) = (Int(reservoir.size()), reservoir.seen, reservoir.kept.count_of(record))
   (won, lost) = (reservoir.weight_in_draw([1], record), reservoir.weight_in_draw([0], record))
   (wins, total, now) = (size * reservoir.credit, seen * reservoir.earns, reservoir.weight(record))
+
+  // This is the claim, with its denominators cleared.
   prove won.top * wins + lost.top * size * (total - wins) == now.top * size * size * seen by {
     multiply_both_sides(size * reservoir.price + reservoir.credit, total, kept * size * seen)
   }
@@ -275,7 +271,6 @@ proof fn settling_is_fair(reservoir: Reservoir<Int>, record: Int) {
   widened = Fraction { top: lost.top * size, bottom: size * size }
   fraction.mix_equals(won.top, widened.top, size * size, wins, total, now)
   fraction.mixes_agree(won, lost, won, widened, wins, total)
-  fraction.equals_carries(mix(won, lost, wins, total), mix(won, widened, wins, total), now)
 }
 
 // A pick drops one kept record, either to make room for the runner-up or to evict it.
@@ -291,12 +286,6 @@ proof fn picks_are_fair(run: Run, rolls: [Int]) {
   is_settling = rolls.size < reservoir.rolls_to_settle(rolls)
   copies = records.count_of(record) + if is_settling { reservoir.runners_up(record) } else { 0 }
   bottom = if is_settling { size } else { size - 1 }
-  prove records.size == size
-  prove every roll in 0..size { run.can_roll(rolls + [roll]) }
-  prove every roll in 0..size {
-    run.weight(rolls + [roll])
-      == Fraction { top: (copies - Int(records[roll] == record)) * seen, bottom }
-  }
 
   prove every roll in 0..size {
     run.forecast(rolls + [roll])
@@ -304,7 +293,6 @@ proof fn picks_are_fair(run: Run, rolls: [Int]) {
   }
 
   picks_add_up(run, rolls, records, copies, later * bottom, size)
-  prove records[..size] == records
 
   top = (size * copies - records.count_of(record)) * seen
   now = run.weight(rolls)

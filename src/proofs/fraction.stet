@@ -44,8 +44,6 @@ pub proof fn mixes_agree(
   require a.equals(c), b.equals(d), total > 0
   claim mix(a, b, wins, total).equals(mix(c, d, wins, total))
 
-  products_agree(a, c, wins, total)
-  products_agree(b, d, total - wins, total)
   sums_agree(
     a.times(wins, total),
     b.times(total - wins, total),
@@ -54,21 +52,9 @@ pub proof fn mixes_agree(
   )
 }
 
-proof fn products_agree(a: Fraction, b: Fraction, part: Int, total: Int) {
-  require a.equals(b), total > 0
-  claim a.times(part, total).equals(b.times(part, total))
-}
-
 proof fn sums_agree(a: Fraction, b: Fraction, c: Fraction, d: Fraction) {
   require a.equals(c), b.equals(d)
   claim a.plus(b).equals(c.plus(d))
-}
-
-pub proof fn means_agree(a: Fraction, b: Fraction, count: Int, value: Fraction) {
-  require a.equals(b), count > 0, b.times(1, count).equals(value)
-  claim a.times(1, count).equals(value)
-
-  equals_carries(a.times(1, count), b.times(1, count), value)
 }
 
 pub proof fn mix_shifts(
