@@ -192,3 +192,9 @@ test "a stratum's spread is that of all its measurements" (rows: List<(Region, i
     expect (stratum.spread - variance.sqrt()).abs() < 1e-8
   }
 }
+
+test "a plan with nothing to group by has one stratum" {
+  var sampler = Sampler<Sale>.new(Plan { by: [], spread_of: "amount", capacity: 7, seed: 1 })
+  for sale in shifting_stream() { sampler.add(sale) }
+  expect sampler.strata().map(stratum => (stratum.seen, stratum.records.size)) == [(150, 7)]
+}

@@ -72,3 +72,13 @@ test "a measurement is in the field's own units, and needs no range" {
   expect Grouping<Row>.new([], "heat").measurement(Row { heat: none }) is none
   expect Grouping<Row>.new([], none).measurement(Row {}) is none
 }
+
+type Vast = i128 where 0 <= it <= 18_446_744_073_709_551_617
+
+data Extremes { vast: Vast = 1 << 64 }
+
+test "a bound beyond 2^64 isn't read, but the field can still be grouped by value" {
+  expect Grouping<Extremes>.new([:bands("vast", 2)], none) fails :no_range("vast")
+  labels = Grouping<Extremes>.new([:value("vast")], none).labels(Extremes {})
+  expect labels == [:value("18446744073709551616")]
+}
