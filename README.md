@@ -65,16 +65,30 @@ A record that was dropped is gone, so filling a new slot at once would favor rec
 It holds `capacity` records, at most one more for each stratum that has a slot, and each stratum's labels and counts. It takes in one to five million small records a second, fewer as strata run into the tens of thousands.
 
 ## What's proved
+**Equal chances,** in two parts, for any size of reservoir and any length of stream:
+- After any sequence of arrivals and evictions that leaves a reservoir a slot, each record's chance of being in its sample is exactly its size divided by the number seen. The proof runs the real reservoir on every outcome of its random choices (src/proofs/fairness.stet). It supposes that each choice falls with the odds that were asked for, whatever came before.
+- Random choices never affect which stratum grows or is evicted, so they can't change that sequence (src/proofs/fixed_sizes.stet).
+
+That the two add up to a fair `Sampler`, with its real random numbers, is only tested.
+
+**What's in the sample**
+- A sampled record is one that was added, and is in the sample no more often than it was added. It's reported under the labels that `labels_of` gives it, and no two strata have the same labels.
+- `sample()` has exactly the records of `strata()`, in order. Each one's weight is its stratum's `seen` divided by the number of records sampled there, which is also what `weight()` returns.
+- `sample()` fails exactly when there are more strata than slots.
+
+**Counts and slots**
 - Adding a record raises the count of the stratum with its labels by one, and no other. The counts add up to the number of records added.
+- A record changes no other stratum's spread, and none at all if its measurement is missing, infinite or NaN.
 - From the first record on, the slots add up to the capacity. The sample has that many records, or as many as have been added if that's fewer.
-- The first `capacity` strata each have at least one record in the sample, and `sample()` fails exactly when there are more strata than that.
-- The search for a slot to take finds the one with the lowest Neyman score. The score's formula is only tested.
+- The first `capacity` strata each have at least one record in the sample.
+- When one of those earns a slot and none is empty, the slot comes from the stratum with the lowest Neyman score among those that have one to spare, or in a tie the one that appeared later. That may be the same stratum. Every other stratum is left as it was.
 - An integer or a Decimal lies between the edges of the band that it's given.
 
-The proofs of `new` and `add` are checked for the record type in proved.stet.
+The proofs cover calls that return. They're checked for the record type in proved.stet, and those of equal chances for records that are numbers. They aren't run again for your own type.
 
 ## What's only tested
-- **Every record in a stratum has the same chance.** On short streams, the tests follow every outcome of every random choice and add up each record's chance. On longer ones, they count over many seeds.
+- That the random numbers fall with the right odds, and that a whole `Sampler` gives equal chances. The tests count each record over many seeds, with up to 6,000 slots and 30,000 records.
+- The formulas for the spread and the Neyman score, against the textbook's.
 - On a long stream with steady spreads, the slots come within one of Neyman's shares, whether its strata are mixed or come one after another.
-- Weights, and the bias and variance of an estimated total.
-- Reading fields and their ranges, giving a record its labels, and that a sampled record is reported under its own stratum.
+- That a stratum's weights add up to its count, to within rounding, and the bias and variance of an estimated total.
+- Reading fields and their ranges, and so giving a record its labels and its measurement. The edges of a float's bands, and the strata's names.
