@@ -1,11 +1,35 @@
 // Uses the package from outside, so these tests see only what its users do.
 
-import stratify { Plan, Sampler }
-import ./records { Private }
+import stratify { Plan, Readable, Sampler }
+import ./records { Generic, Opaque, Private, Public, Skipping }
+
+const plan =
+  Plan { by: [:value("region"), :bands("amount", 2)], spread_of: "amount", capacity: 2, seed: 1 }
 
 test "a record with private fields can be sampled outside its own module" {
-  plan = Plan { by: [:value("region")], spread_of: "amount", capacity: 2, seed: 1 }
   var sampler = Sampler<Private>.new(plan)
-  sampler.add(Private.new("north", 200))
-  expect sampler.strata().map(stratum => stratum.name) == ["region = north"]
+  sampler.add(Private.example())
+  expect sampler.strata().map(stratum => stratum.name) == ["region = north, 128 <= amount <= 255"]
+}
+
+// Makes each call that reads a record's fields, from a user's own generic code.
+fn is_sampled<R: Owned + Copy + Readable>(record: R) -> Bool {
+  var sampler = Sampler<R>.new(plan)
+  sampler.add(record)
+  sampler.labels_of(record) == [:value("north"), :band(1)]
+    and sampler.seen_in([:value("north"), :band(1)]) == 1
+    and sampler.sample().size == 1
+}
+
+test "a record can be sampled however it's declared" {
+  expect is_sampled(Public.example())
+  expect is_sampled(Private.example())
+  expect is_sampled(Opaque.example())
+  expect is_sampled(Generic<List<Int>>.example([1]))
+  expect is_sampled(Skipping.example())
+}
+
+test "a field that its record skips can't be chosen" {
+  expect Sampler<Skipping>.new(Plan { ..plan, by: [:value("password")] })
+    fails :no_such_field("password")
 }
