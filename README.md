@@ -53,7 +53,7 @@ You can ask for the sample at any point, and go on adding. The same seed and str
 - `:bands(name, count)` cuts an integer's, Decimal's or float's range into bands of equal width. The range comes from a `where` on the field's type or on the record, such as `0 <= it < 100`, with a number or a constant at each end.
 - `spread_of` names the number whose total or mean you want to estimate. With `none`, slots go by size alone.
 
-A chosen field may be optional, and none is then a group of its own. The record's other fields can have any type. If it's declared with `type` and not `data`, add the line `Invoice is stratify.Readable { may read }`.
+A chosen field may be optional, and none is then a group of its own. The record's other fields can have any type. If it's declared with `type` and not `data`, add the line `pub Invoice is stratify.Readable { may read }` beside it. Your own generic code asks for `R: stratify.Readable`.
 
 ## How it stays fair
 A new stratum takes a slot from the stratum that Neyman allocation says needs it least, which evicts a random record. Slots go on moving in that way as sizes and spreads change.

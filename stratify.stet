@@ -22,8 +22,12 @@ pub type Label = grouping.Label
 pub type FieldError = grouping.FieldError
 
 // A `data` record needs nothing. One that's declared with `type` has private fields, and has to
-// allow them to be read, with the line `Invoice is stratify.Readable { may read }`.
+// allow them to be read, with the line `pub Invoice is stratify.Readable { may read }`.
 pub trait Readable = fields.Readable
+
+// Every type meets this. A generic record's line has to ask it of its type parameters, and a
+// private variant in a `pub data` record needs the line `pub Region is stratify.FieldType`.
+pub trait FieldType = fields.FieldType
 
 // Both are at least 1.
 pub type Capacity = pool.Capacity
@@ -88,7 +92,7 @@ pub type Sampler<R: Owned> {
 }
   claim @names.size == @pool.strata.size
 
-pub fn Sampler.new<R: Owned + record of Readable>(plan: Plan) -> Sampler<R> fails FieldError {
+pub fn Sampler.new<R: Owned + Readable>(plan: Plan) -> Sampler<R> fails FieldError {
   claim if succeeds { result.capacity() == plan.capacity and result.seen() == 0 }
 
   Sampler {
@@ -119,11 +123,11 @@ pub spec fn Sampler.copies_in(self, labels: [Label], record: R) -> Int {
 }
 
 // The labels of the stratum that a record belongs to, whether or not it has been added.
-pub fn Sampler.labels_of<R: Owned + record of Readable>(self, record: R) -> List<Label> {
+pub fn Sampler.labels_of<R: Owned + Readable>(self, record: R) -> List<Label> {
   @grouping.labels(record)
 }
 
-pub fn Sampler.add<R: Owned + record of Readable>(edit self, take record: R) {
+pub fn Sampler.add<R: Owned + Readable>(edit self, take record: R) {
   spec own_labels = (old self).labels_of(old record)
   spec measured = (old @grouping).measurement(old record)
 

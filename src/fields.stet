@@ -12,31 +12,40 @@ pub data FloatRange { low: FloatEnd? = none, high: FloatEnd? = none }
 // What a field holds in one record. A Decimal is given as a count of its smallest unit.
 pub type Value = missing | category(Text) | exact(i128) | float(F64)
 
-// Every type meets this, so that a record may have fields of any type beside the chosen ones.
-pub trait Readable reads {
-  kind() -> Kind
-  field_value(self) -> Value
-}
-
 pub data Field { position: Size, kind: Kind }
 
-// A field's range is the narrowest that its own type and the record's `where` declare between them.
-pub fn find_field<R: record of Readable>(name: Str) -> Field? {
-  for part<F> in R {
-    if part.name == name {
-      return Field { position: part.index, kind: narrowed(F.kind(), R.facts.rules, name) }
-    }
-  }
-
-  none
+// A record whose fields can be found by name. A record with private fields lends them only to this
+// module, so code elsewhere has to ask for this trait, and not for `record of` one.
+pub trait Readable reads {
+  find_field(name: Str) -> Field?
+  value_at(self, position: Size) -> Value
 }
 
-pub fn value_at<R: record of Readable>(record: R, position: Size) -> Value {
-  for part in R {
-    if part.index == position { return record[part].field_value() }
+every record of FieldType is Readable {
+  // A field's range is the narrowest that its own type and the record's `where` declare.
+  fn find_field(name: Str) -> Field? {
+    for part<F> in Self {
+      if part.name == name {
+        return Field { position: part.index, kind: narrowed(F.kind(), Self.facts.rules, name) }
+      }
+    }
+
+    none
   }
 
-  panic("the position came from find_field")
+  fn value_at(self, position: Size) -> Value {
+    for part in Self {
+      if part.index == position { return self[part].field_value() }
+    }
+
+    panic("the position came from find_field")
+  }
+}
+
+// Every type meets this, so that a record may have fields of any type beside the chosen ones.
+pub trait FieldType reads {
+  kind() -> Kind
+  field_value(self) -> Value
 }
 
 fn narrowed(take kind: Kind, rules: [Rule], part: Str) -> Kind {
@@ -99,89 +108,89 @@ fn integers(low: Units?, high: Units?) -> Kind { :exact(ExactRange { low, high }
 
 // The limits of a 64-bit or wider type don't count as a range, since real data would all fall in
 // one or two of its bands.
-pub Int is Readable {
+pub Int is FieldType {
   fn kind() -> Kind { integers(none, none) }
   fn field_value(self) -> Value { :exact(self) }
 }
 
-pub i128 is Readable {
+pub i128 is FieldType {
   fn kind() -> Kind { integers(none, none) }
   fn field_value(self) -> Value { :exact(self) }
 }
 
-pub u64 is Readable {
+pub u64 is FieldType {
   fn kind() -> Kind { integers(0, none) }
   fn field_value(self) -> Value { :exact(self) }
 }
 
-pub u8 is Readable {
+pub u8 is FieldType {
   fn kind() -> Kind { integers(u8.min_value(), u8.max_value()) }
   fn field_value(self) -> Value { :exact(self) }
 }
 
-pub u16 is Readable {
+pub u16 is FieldType {
   fn kind() -> Kind { integers(u16.min_value(), u16.max_value()) }
   fn field_value(self) -> Value { :exact(self) }
 }
 
-pub u32 is Readable {
+pub u32 is FieldType {
   fn kind() -> Kind { integers(u32.min_value(), u32.max_value()) }
   fn field_value(self) -> Value { :exact(self) }
 }
 
-pub i8 is Readable {
+pub i8 is FieldType {
   fn kind() -> Kind { integers(i8.min_value(), i8.max_value()) }
   fn field_value(self) -> Value { :exact(self) }
 }
 
-pub i16 is Readable {
+pub i16 is FieldType {
   fn kind() -> Kind { integers(i16.min_value(), i16.max_value()) }
   fn field_value(self) -> Value { :exact(self) }
 }
 
-pub i32 is Readable {
+pub i32 is FieldType {
   fn kind() -> Kind { integers(i32.min_value(), i32.max_value()) }
   fn field_value(self) -> Value { :exact(self) }
 }
 
-pub F64 is Readable {
+pub F64 is FieldType {
   fn kind() -> Kind { :float(FloatRange {}) }
   fn field_value(self) -> Value { :float(self) }
 }
 
-pub F32 is Readable {
+pub F32 is FieldType {
   fn kind() -> Kind { :float(FloatRange {}) }
   fn field_value(self) -> Value { :float(self) }
 }
 
-pub Text is Readable {
+pub Text is FieldType {
   fn kind() -> Kind { :category }
   fn field_value(self) -> Value { :category(self) }
 }
 
-pub Bool is Readable {
+pub Bool is FieldType {
   fn kind() -> Kind { :category }
   fn field_value(self) -> Value { :category("{self}") }
 }
 
-pub Char is Readable {
+pub Char is FieldType {
   fn kind() -> Kind { :category }
   fn field_value(self) -> Value { :category("{self}") }
 }
 
-pub Date is Readable {
+pub Date is FieldType {
   fn kind() -> Kind { :category }
   fn field_value(self) -> Value { :category("{self}") }
 }
 
-pub Optional<T: Readable> is Readable {
+pub Optional<T: FieldType> is FieldType {
   fn kind() -> Kind { T.kind() }
   fn field_value(self) -> Value {
     if self is some(inner) { inner.field_value() } else { :missing }
   }
 }
 
-every Decimal is Readable {
+every Decimal is FieldType {
   fn kind() -> Kind {
     :exact(ExactRange { low: none, high: none, places: Self.places })
   }
@@ -190,7 +199,7 @@ every Decimal is Readable {
 }
 
 // A refined or distinct type, a Box or a Frozen, whose one part is the type beneath.
-every wrapper of Readable is Readable {
+every wrapper of FieldType is FieldType {
   fn kind() -> Kind {
     for _<F> in Self { return narrowed(F.kind(), Self.facts.rules, "") }
     panic("a wrapper has a part")
@@ -202,7 +211,7 @@ every wrapper of Readable is Readable {
   }
 }
 
-every variant of Readable is Readable {
+every variant of FieldType is FieldType {
   fn kind() -> Kind { :category }
   fn field_value(self) -> Value {
     match self {
@@ -211,7 +220,7 @@ every variant of Readable is Readable {
   }
 }
 
-every other type is Readable {
+every other type is FieldType {
   fn kind() -> Kind { :unsupported }
   fn field_value(self) -> Value { panic("a field of this type can't be chosen") }
 }

@@ -45,6 +45,8 @@ data Others {
   numbers: Numbers = Numbers {},
 }
 
+fn find_field<R: Readable>(name: Str) -> Field? { R.find_field(name) }
+
 fn exact_range(name: Str) -> Text {
   some(:exact(range)) = find_field<Numbers>(name)?.kind else return "not exact"
   "{range.low.map(end => "{end}") else ""}..{range.high.map(end => "{end}") else ""}"
@@ -76,9 +78,9 @@ test "a float's range has the tighter end on each side" {
   expect find_field<Numbers>("ratio")?.kind == Kind.float(FloatRange {})
 }
 
-fn value_of<R: record of Readable>(record: R, name: Str) -> Value? {
+fn value_of<R: Readable>(record: R, name: Str) -> Value? {
   field = try find_field<R>(name)
-  if field.kind is :unsupported { none } else { value_at(record, field.position) }
+  if field.kind is :unsupported { none } else { record.value_at(field.position) }
 }
 
 test "a number is read through whatever wraps it" {

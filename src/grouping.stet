@@ -1,7 +1,7 @@
 // Says which stratum a record belongs to, and what it adds to that stratum's spread.
 
 import ./bands { BandCount, ExactBands, FloatBands, decimal_text }
-import ./fields { Field, Readable, find_field, value_at }
+import ./fields { Field, Readable }
 
 // How one field divides the records: by each value that it takes, or into bands of equal width.
 pub type By = value(Text) | bands(Text, BandCount)
@@ -36,8 +36,7 @@ data Measure { position: Size, unit: F64 }
 
 pub type Grouping<R> { bases: List<Basis>, measure: Measure? }
 
-pub fn Grouping.new<R: record of Readable>(by: [By], spread_of: Str?) -> Grouping<R>
-    fails FieldError {
+pub fn Grouping.new<R: Readable>(by: [By], spread_of: Str?) -> Grouping<R> fails FieldError {
   var bases = List<Basis>()
   for choice in by {
     bases.push(match choice {
@@ -50,8 +49,8 @@ pub fn Grouping.new<R: record of Readable>(by: [By], spread_of: Str?) -> Groupin
   Grouping { bases, measure }
 }
 
-fn chosen<R: record of Readable>(name: Str) -> Field fails FieldError {
-  find_field<R>(name) else fail :no_such_field(name)
+fn chosen<R: Readable>(name: Str) -> Field fails FieldError {
+  R.find_field(name) else fail :no_such_field(name)
 }
 
 fn basis_of_values(name: Str, field: Field) -> Basis fails FieldError {
@@ -91,8 +90,8 @@ fn measure_of(name: Str, field: Field) -> Measure fails FieldError {
 }
 
 // Two records are in the same stratum exactly when they have the same labels.
-pub fn Grouping.labels<R: record of Readable>(self, record: R) -> List<Label> {
-  @bases.map(basis => match (basis.cut, value_at(record, basis.position)) {
+pub fn Grouping.labels<R: Readable>(self, record: R) -> List<Label> {
+  @bases.map(basis => match (basis.cut, record.value_at(basis.position)) {
     (_, :missing) => Label.missing
     (:each_value(_), :category(text)) => :value(text)
     (:each_value(places), :exact(units)) => :value(decimal_text(units, places))
@@ -104,9 +103,9 @@ pub fn Grouping.labels<R: record of Readable>(self, record: R) -> List<Label> {
   })
 }
 
-pub fn Grouping.measurement<R: record of Readable>(self, record: R) -> F64? {
+pub fn Grouping.measurement<R: Readable>(self, record: R) -> F64? {
   measure = try @measure
-  match value_at(record, measure.position) {
+  match record.value_at(measure.position) {
     :exact(units) => F64(units) / measure.unit
     :float(value) => value
     :missing => none

@@ -1,10 +1,14 @@
 // Uses the package from outside, so these tests see only what its users do.
 
 import stratify { Plan, Readable, Sampler }
-import ./records { Generic, Opaque, Private, Public, Skipping }
+import ./records { Generic, HalfPublic, Opaque, Private, Public, Skipping }
 
-const plan =
-  Plan { by: [:value("region"), :bands("amount", 2)], spread_of: "amount", capacity: 2, seed: 1 }
+const plan = Plan {
+  by: [:value("region"), :bands("amount", 2)],
+  spread_of: "amount",
+  capacity: 2,
+  seed: 1,
+}
 
 test "a record with private fields can be sampled outside its own module" {
   var sampler = Sampler<Private>.new(plan)
@@ -25,11 +29,13 @@ test "a record can be sampled however it's declared" {
   expect is_sampled(Public.example())
   expect is_sampled(Private.example())
   expect is_sampled(Opaque.example())
+  expect is_sampled(HalfPublic.example())
   expect is_sampled(Generic<List<Int>>.example([1]))
   expect is_sampled(Skipping.example())
 }
 
 test "a field that its record skips can't be chosen" {
-  expect Sampler<Skipping>.new(Plan { ..plan, by: [:value("password")] })
-    fails :no_such_field("password")
+  expect Sampler<Skipping>.new(Plan { ..plan, by: [:value("password")] }) fails :no_such_field(
+    "password"
+  )
 }

@@ -24,9 +24,16 @@ pub Opaque is stratify.Readable { may read }
 
 pub fn Opaque.example() -> Opaque { Opaque { region: :north, amount: 200, history: History {} } }
 
+// No line lends this one's fields, so the private variant needs one of its own.
+pub data HalfPublic { region: Region, amount: Amount }
+
+pub Region is stratify.FieldType
+
+pub fn HalfPublic.example() -> HalfPublic { HalfPublic { region: :north, amount: 200 } }
+
 pub type Generic<T: Owned> { payload: T, pub readonly region: Text, amount: u8 }
 
-pub Generic<T: Owned> is stratify.Readable { may read }
+pub Generic<T: Owned + stratify.FieldType> is stratify.Readable { may read }
 
 pub fn Generic.example(take payload: T) -> Generic<T> {
   Generic { payload, region: "north", amount: 200 }
@@ -35,6 +42,9 @@ pub fn Generic.example(take payload: T) -> Generic<T> {
 // The skipped field comes first, so it would shift the others' positions if anything did.
 pub type Skipping { password: Text = "", region: Text, amount: u8 }
 
-pub Skipping is stratify.Readable { may read; skip password }
+pub Skipping is stratify.Readable {
+  may read
+  skip password
+}
 
 pub fn Skipping.example() -> Skipping { Skipping { region: "north", amount: 200 } }
