@@ -82,3 +82,21 @@ test "a bound beyond 2^64 isn't read, but the field can still be grouped by valu
   labels = Grouping<Extremes>.new([:value("vast")], none).labels(Extremes {})
   expect labels == [:value("18446744073709551616")]
 }
+
+type Share = F32 where 0.0 <= it <= 1.0
+type Volts = F64 where 0.0 <= it <= 1.1
+
+data Gauge { share: Share = 0.7, volts: Volts = 0.3 }
+
+fn band_name(gauge: Gauge, field: Str, count: BandCount) -> Text {
+  grouping = Grouping<Gauge>.new([:bands(field, count)], none)
+  grouping.describe(grouping.labels(gauge))
+}
+
+test "an F32 that's written as an edge is in the band above it" {
+  expect band_name(Gauge {}, "share", 10) == "0.7 <= share < 0.8"
+}
+
+test "an F64 that's written as an edge is in the band above it" {
+  expect band_name(Gauge {}, "volts", 11) == "0.3 <= volts < 0.4"
+}
