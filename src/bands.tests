@@ -63,3 +63,19 @@ test "a larger float is never in a lower band" (a: F64, b: F64, c: F64, d: F64, 
   bands = closed(low, high, Int(extra) + 1)
   expect bands.band_of(small) <= bands.band_of(large)
 }
+
+// The edges are `first`, `first + width` and so on, times a power of ten. Each is written out and
+// parsed, as a caller's data would be.
+test "a float's edges are the decimals that divide its range evenly" (first: i32, extra: u16) {
+  (count, exponent) = (each(2, 7, 11), each(-300, -25, -3, -1, 0, 20, 290))
+  edges = List.filled_by(count + 1, at => {
+    "{first + at * (Int(extra) + 1)}e{exponent}".to_float() else panic("that's a number")
+  })
+
+  bands = closed(edges[0], edges[count], count)
+  for band in 1..count {
+    edge = edges[band]
+    expect bands.band_of(edge) == band and bands.band_of(edge.nextafter(edges[0])) == band - 1
+    expect bands.describe("x", band - 1) == "{edges[band - 1]} <= x < {edge}"
+  }
+}

@@ -100,3 +100,14 @@ test "an F32 that's written as an edge is in the band above it" {
 test "an F64 that's written as an edge is in the band above it" {
   expect band_name(Gauge {}, "volts", 11) == "0.3 <= volts < 0.4"
 }
+
+test "each of an F32's edges is the nearest F32, and is named as one" {
+  count = each(2..=60)
+  for band in 1..count {
+    (before, edge) = (F32(band - 1) / F32(count), F32(band) / F32(count))
+    below = Share.of(edge.nextafter(0.0)) else panic("it's between 0 and 1")
+    share = Share.of(edge) else panic("it's between 0 and 1")
+    expect band_name(Gauge { share: below }, "share", count) == "{before} <= share < {edge}"
+    expect band_name(Gauge { share }, "share", count).starts_with("{edge} <= share")
+  }
+}
