@@ -43,7 +43,48 @@ pub fn decimal_text(units: i128, places: Size) -> Text {
 
 // An open end isn't itself in the range.
 pub data FloatEnd { value: F64, is_open: Bool }
-pub data FloatBands { low: FloatEnd, high: FloatEnd, count: BandCount }
+pub type Precision = single | double
+
+// Edges are worked out in decimal, since a float's arithmetic would put the one that should be 0.3
+// just above the value 0.3. The range starts at `low_units` and is `width` long, both in units of
+// 10^`exponent`.
+pub type FloatBands {
+  low: FloatEnd,
+  high: FloatEnd,
+  count: BandCount,
+  precision: Precision,
+  low_units: Int,
+  width: Int,
+  exponent: Int,
+}
+
+// Both ends have to be finite.
+pub fn FloatBands.new(
+  low: FloatEnd,
+  high: FloatEnd,
+  count: BandCount,
+  precision: Precision,
+) -> FloatBands {
+  // The larger end gets 18 digits, which is more than a float has and still fits in an Int.
+  (digits, power) = decimal_digits(max(low.value.abs(), high.value.abs()))
+  exponent = power + "{digits}".size - 18
+  low_units = units_of(low.value, exponent)
+  width = units_of(high.value, exponent) - low_units
+  FloatBands { low, high, count, precision, low_units, width, exponent }
+}
+
+fn decimal_digits(end: F64) -> (Int, Int) {
+  end.decimal_digits() else panic("a range's ends are finite")
+}
+
+// How many whole units of 10^`exponent` an end has, as it's written.
+fn units_of(end: F64, exponent: Int) -> Int {
+  (digits, power) = decimal_digits(end)
+  var units = digits
+  for _ in exponent..power { units *= 10 }
+  for _ in power..exponent { units /= 10 }
+  units
+}
 
 // Searches the edges themselves, since dividing by a width could round a value into a band whose
 // description rules it out.
@@ -63,22 +104,25 @@ pub fn FloatBands.band_of(self, value: F64) -> Int {
   band
 }
 
+// The field's nearest value to a band's lower edge.
 fn FloatBands.start_of(self, band: Int) -> F64 {
-  (low, high, count) = (@low.value, @high.value, F64(@count))
-  if band == 0 { return low }
-  if band == @count { return high }
-
-  // Dividing last gives round edges such as 0.3, but overflows on the very widest ranges.
-  (below, above) = (F64(band), count - F64(band))
-  if (max(low.abs(), high.abs()) * count * 2.0).is_finite() {
-    (low * count + (high - low) * below) / count
+  edge = if band == 0 {
+    @low.value
+  } else if band == @count {
+    @high.value
   } else {
-    low * (above / count) + high * (below / count)
+    F64.from_decimal(@low_units + Int(i128(@width) * band / @count), @exponent)
   }
+
+  if @precision == :single { F64(F32(edge)) } else { edge }
 }
 
 pub fn FloatBands.describe(self, field: Str, band: Int) -> Text {
   after = if band == 0 and @low.is_open { "<" } else { "<=" }
   before = if band == @count - 1 and not @high.is_open { "<=" } else { "<" }
-  "{@start_of(band)} {after} {field} {before} {@start_of(band + 1)}"
+  "{@edge_text(band)} {after} {field} {before} {@edge_text(band + 1)}"
+}
+
+fn FloatBands.edge_text(self, band: Int) -> Text {
+  if @precision == :single { "{F32(@start_of(band))}" } else { "{@start_of(band)}" }
 }

@@ -28,11 +28,12 @@ test "the widest exact range doesn't overflow" {
 }
 
 fn closed(low: F64, high: F64, count: BandCount) -> FloatBands {
-  FloatBands {
-    low: FloatEnd { value: low, is_open: false },
-    high: FloatEnd { value: high, is_open: false },
+  FloatBands.new(
+    FloatEnd { value: low, is_open: false },
+    FloatEnd { value: high, is_open: false },
     count,
-  }
+    :double,
+  )
 }
 
 test "a float on an edge is in the band above, and the top is in the last" {
@@ -44,11 +45,12 @@ test "a float on an edge is in the band above, and the top is in the last" {
 }
 
 test "a description shows which ends are open" {
-  bands = FloatBands {
-    low: FloatEnd { value: 0.0, is_open: true },
-    high: FloatEnd { value: 5.0, is_open: true },
-    count: 2,
-  }
+  bands = FloatBands.new(
+    FloatEnd { value: 0.0, is_open: true },
+    FloatEnd { value: 5.0, is_open: true },
+    2,
+    :double,
+  )
 
   expect bands.describe("x", 0) == "0 < x < 2.5" and bands.describe("x", 1) == "2.5 <= x < 5"
 }
@@ -78,4 +80,12 @@ test "a float's edges are the decimals that divide its range evenly" (first: i32
     expect bands.band_of(edge) == band and bands.band_of(edge.nextafter(edges[0])) == band - 1
     expect bands.describe("x", band - 1) == "{edges[band - 1]} <= x < {edge}"
   }
+}
+
+test "a float range's edges stay inside it, however narrow or lopsided it is" (a: F64, b: F64) {
+  [low, high] =
+    [a, each(a, a.nextafter(b), b)].filter(x => x.is_finite()).sorted_by(x => x) else return
+  count = each(2, 3, 1 << 56)
+  bands = closed(low, high, count)
+  expect low <= bands.start_of(1) <= bands.start_of(count - 1) <= high
 }

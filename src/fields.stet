@@ -2,12 +2,17 @@
 
 import time { Date }
 import type_parts { End, Optional, Rule }
-import ./bands { FloatEnd, Units }
+import ./bands { FloatEnd, Precision, Units }
 
 // What's known of a field from its type alone. An end is none if nothing declares it.
 pub type Kind = category | exact(ExactRange) | float(FloatRange) | unsupported
 pub data ExactRange { low: Units?, high: Units?, places: Size = 0 }
-pub data FloatRange { low: FloatEnd? = none, high: FloatEnd? = none }
+
+pub data FloatRange {
+  low: FloatEnd? = none,
+  high: FloatEnd? = none,
+  precision: Precision = :double,
+}
 
 // What a field holds in one record. A Decimal is given as a count of its smallest unit.
 pub type Value = missing | category(Text) | exact(i128) | float(F64)
@@ -159,7 +164,7 @@ pub F64 is FieldType {
 }
 
 pub F32 is FieldType {
-  fn kind() -> Kind { :float(FloatRange {}) }
+  fn kind() -> Kind { :float(FloatRange { precision: :single }) }
   fn field_value(self) -> Value { :float(self) }
 }
 

@@ -75,7 +75,7 @@ test "a float's range has the tighter end on each side" {
   (above, below) =
     (FloatEnd { value: 0.0, is_open: true }, FloatEnd { value: 100.0, is_open: true })
   expect find_field<Numbers>("share")?.kind == Kind.float(FloatRange { low: above, high: below })
-  expect find_field<Numbers>("ratio")?.kind == Kind.float(FloatRange {})
+  expect find_field<Numbers>("ratio")?.kind == Kind.float(FloatRange { precision: :single })
 }
 
 fn value_of<R: Readable>(record: R, name: Str) -> Value? {

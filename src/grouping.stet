@@ -73,7 +73,7 @@ fn basis_of_bands(name: Str, field: Field, count: BandCount) -> Basis fails Fiel
     }
     :float(range) => {
       (some(low), some(high)) = (range.low, range.high) else fail :no_range(name)
-      :float(FloatBands { low, high, count })
+      :float(FloatBands.new(low, high, count, range.precision))
     }
     :category | :unsupported => fail :not_a_number(name)
   }

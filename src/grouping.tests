@@ -111,3 +111,13 @@ test "each of an F32's edges is the nearest F32, and is named as one" {
     expect band_name(Gauge { share }, "share", count).starts_with("{edge} <= share")
   }
 }
+
+const endless = 1.0 / 0.0
+
+type Wait = F64 where 0.0 <= it <= endless
+
+data Queue { wait: Wait }
+
+test "an infinite range can't be cut" {
+  expect Grouping<Queue>.new([:bands("wait", 2)], none) fails :no_range("wait")
+}
