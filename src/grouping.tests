@@ -121,3 +121,13 @@ data Queue { wait: Wait }
 test "an infinite range can't be cut" {
   expect Grouping<Queue>.new([:bands("wait", 2)], none) fails :no_range("wait")
 }
+
+data Review { stars: u8, age: u8 = 30, words: Size = 0 } where 1 <= stars <= 5 and age >= 18
+
+test "bounds that can't be read aren't silently replaced by the integer type's own" {
+  expect Grouping<Review>.new([:bands("stars", 5)], none) fails :no_range("stars")
+}
+
+test "a Size isn't a range by itself" {
+  expect Grouping<Review>.new([:bands("words", 5)], none) fails :no_range("words")
+}
