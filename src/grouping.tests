@@ -131,3 +131,68 @@ test "bounds that can't be read aren't silently replaced by the integer type's o
 test "a Size isn't a range by itself" {
   expect Grouping<Review>.new([:bands("words", 5)], none) fails :no_range("words")
 }
+
+// Each field of the two records below can be 1 to 5 and nothing else, said in a different way.
+const most_stars = 5
+
+fn is_rating(stars: Int) -> Bool { 1 <= stars <= most_stars }
+
+type Chained = u8 where 1 <= it <= 5
+type Joined = i16 where it > 0 and it <= most_stars
+type Listed = u32 where it != 9, it >= 1, it < 6
+type Mixed = u8 where 1 <= it <= 5 and it != 9
+type Matched = u16 where it is 1..=5
+type Called = i32 where is_rating(it)
+type Centered = i8 where -100 <= it <= 100 and (it - 3).abs() <= 2
+type Negated = Size where not (it < 1 or it > 5)
+type LowOnly = u8 where it >= 1, it <= 5 and it != 9
+type HighOnly = i8 where it <= 5, it >= 1 and it != 9
+type Wrapped = distinct u8 where it == 1 or 2 <= it <= 5
+type Counted = Size where 1 <= it <= 5
+
+data ByType {
+  chained: Chained = 1,
+  joined: Joined = 1,
+  listed: Listed = 1,
+  mixed: Mixed = 1,
+  matched: Matched? = 1,
+  called: Called = 1,
+  centered: Centered = 1,
+  negated: Negated = 1,
+  low_only: LowOnly = 1,
+  high_only: HighOnly = 1,
+  wrapped: Wrapped = Wrapped(1),
+  counted: Counted = 1,
+}
+
+data ByRecord { a: u8 = 1, b: i32 = 1, c: Size = 1, d: u8? = 1, e: Chained = 1, f: u8 = 1 }
+  where 1 <= a <= 5 and 1 <= @b <= 5,
+    is_rating(c),
+    d is none or (d is some(stars) and is_rating(stars)),
+    1 <= f <= 5,
+    e <= f or f <= e
+
+// Returns those of the fields that can be cut, having checked that each is cut from 1 to 5.
+fn fields_cut<R: Readable>(record: R, names: Str) -> List<Text> {
+  var cut = List<Text>()
+  for name in names.words() {
+    grouping = Grouping<R>.new([:bands(name, 1)], none) catch :no_range(_) { continue }
+    expect grouping.describe(grouping.labels(record)) == "1 <= {name} <= 5"
+    cut.push(name)
+  }
+
+  cut
+}
+
+test "however a range is written, it's either cut as it's declared or refused" {
+  names = "chained joined listed mixed matched called centered negated low_only high_only wrapped"
+  expect fields_cut(ByType {}, "{names} counted") == ["chained", "joined", "listed", "counted"]
+  expect fields_cut(ByRecord {}, "a b c d e f") == ["e", "f"]
+}
+
+data Shift { hour: u8 = 9, hours: u8 = 8, our: u8 = 0 } where hour != 13 and @hours != 0
+
+test "a condition on other fields leaves an integer type's own range" {
+  grouping = Grouping<Shift>.new([:bands("our", 2)], none)
+  expect grouping.describe(grouping.labels(Shift {})) == "0 <= our <= 127"
+}
