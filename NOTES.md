@@ -20,7 +20,8 @@
 - Neyman allocation gives a stratum with no spread just one slot, once other strata can use the rest. Strata with no spread share what's left in proportion to their sizes.
 - If two strata would lose the same by giving up a slot, the one that appeared later does.
 - A value on the edge between two bands is in the upper one. A range with fewer values than bands gets a band for each value.
-- If several `where`s bound a field, the narrowest range counts. An integer type of up to 32 bits is a range by itself, but of Int, u64 and i128 only u64's 0 counts. A bound beyond 2^64 either way isn't read for an integer or a Decimal.
+- If several `where`s bound a field, the narrowest range counts. An integer type of up to 32 bits is a range by itself, but of wider ones only the 0 of u64 and Size counts. A bound beyond 2^64 either way isn't read for an integer or a Decimal.
+- If a condition that isn't a plain range mentions a field, its integer type's limits don't count, apart from an unsigned type's 0. Bands are then refused unless the ends are declared.
 - A variant is grouped by its case alone, whatever the case holds.
 - Only a record's own fields can be chosen, and not those of a record inside it.
 - A plan with nothing in `by` has one stratum, for all records.

@@ -50,7 +50,7 @@ You can ask for the sample at any point, and go on adding. The same seed and str
 
 ## Choosing fields
 - `:value(name)` makes a group for each value of a Text, Bool, Char, Date, integer or Decimal, or for each case of a variant.
-- `:bands(name, count)` cuts an integer's, Decimal's or float's range into bands of equal width. The range comes from a `where` on the field's type or on the record, such as `0 <= it < 100`, with a number or a constant at each end.
+- `:bands(name, count)` cuts an integer's, Decimal's or float's range into bands of equal width. The range comes from a `where` on the field's type or on the record, such as `0 <= it < 100`, with a number or a constant at each end. Write it as a condition of its own: `where 1 <= stars <= 5, age >= 18` is read, but not if `and` joins the two.
 - `spread_of` names the number whose total or mean you want to estimate. With `none`, slots go by size alone.
 
 A chosen field may be optional, and none is then a group of its own. The record's other fields can have any type. If it's declared with `type` and not `data`, add the line `pub Invoice is stratify.Readable { may read }` beside it. Your own generic code asks for `R: stratify.Readable`.

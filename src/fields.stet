@@ -6,7 +6,15 @@ import ./bands { FloatEnd, Precision, Units }
 
 // What's known of a field from its type alone. An end is none if nothing declares it.
 pub type Kind = category | exact(ExactRange) | float(FloatRange) | unsupported
-pub data ExactRange { low: Units?, high: Units?, places: Size = 0 }
+
+// An end is implied if it's just the limit of an integer type, and no `where` declares one.
+pub data ExactRange {
+  low: Units?,
+  high: Units?,
+  places: Size = 0,
+  is_low_implied: Bool = false,
+  is_high_implied: Bool = false,
+}
 
 pub data FloatRange {
   low: FloatEnd? = none,
@@ -65,16 +73,32 @@ fn narrowed(take kind: Kind, rules: [Rule], part: Str) -> Kind {
     }
   }
 
+  // A condition that says anything else, such as `1 <= it <= 5 and it != 3`, comes with no range.
+  // It may still bound the field, and then bands of the integer type's range would be useless.
+  if edit narrow is :exact(exact) and rules.any(rule => may_hide_bounds(rule, part)) {
+    if exact.is_low_implied { exact.low = none }
+    if exact.is_high_implied { exact.high = none }
+  }
+
   narrow
+}
+
+const between_names = ascii_set_where(c => not (c.is_letter() or c.is_digit() or c == '_'))
+
+// All of a wrapper's conditions are about its one part, which has no name.
+fn may_hide_bounds(rule: Rule, part: Str) -> Bool {
+  rule.range is none and (part == "" or rule.source.split_in(between_names).has(part))
 }
 
 fn ExactRange.narrow(edit self, low: End?, high: End?) {
   if low is some(end) and units_inside(end, @places, 1) is some(units) {
     @low = max(units, @low else units)
+    @is_low_implied = false
   }
 
   if high is some(end) and units_inside(end, @places, -1) is some(units) {
     @high = min(units, @high else units)
+    @is_high_implied = false
   }
 }
 
@@ -109,9 +133,12 @@ fn is_tighter(end: FloatEnd, other: FloatEnd, inward: F64) -> Bool {
   end.value * inward > other.value * inward or (end.value == other.value and end.is_open)
 }
 
-fn integers(low: Units?, high: Units?) -> Kind { :exact(ExactRange { low, high }) }
+// An unsigned type's 0 is as good as declared.
+fn integers(low: Units?, high: Units?) -> Kind {
+  :exact(ExactRange { low, high, is_low_implied: low != 0, is_high_implied: true })
+}
 
-// The limits of a 64-bit or wider type don't count as a range, since real data would all fall in
+// The limits of a type of over 32 bits don't count as a range, since real data would all fall in
 // one or two of its bands.
 pub Int is FieldType {
   fn kind() -> Kind { integers(none, none) }
@@ -124,6 +151,11 @@ pub i128 is FieldType {
 }
 
 pub u64 is FieldType {
+  fn kind() -> Kind { integers(0, none) }
+  fn field_value(self) -> Value { :exact(self) }
+}
+
+pub Size is FieldType {
   fn kind() -> Kind { integers(0, none) }
   fn field_value(self) -> Value { :exact(self) }
 }

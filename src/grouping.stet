@@ -24,7 +24,8 @@ FieldError is Shown {
       :unsupported(name) => "{name} isn't a number, text, a Bool, a Char, a date or a variant"
       :not_a_number(name) => "{name} isn't a number"
       :no_range(name) =>
-        "{name} has no range to cut into bands: declare both ends, as in `where 0 <= it <= 100`"
+        "{name} has no range to cut into bands: declare both ends in a condition that says nothing "
+          + "else, as in `where 0 <= it <= 100, it != 13`"
       :needs_bands(name) => "{name} is a float, so it has to be cut into bands"
     }
   }
