@@ -1,4 +1,5 @@
 import random
+import sim
 import ./outcomes { EveryOutcome }
 
 type Step = offer | evict
@@ -108,4 +109,20 @@ test "no step changes a record's average weight, in a large reservoir or a long 
   add_weights(edit fair, before, 1.0)
   if action == :offer { fair[before.seen] = 1.0 }
   expect every record in 0..fair.size { (weights[record] - fair[record]).abs() < 1e-8 }
+}
+
+// How many records a reservoir has memory for, found by filling it until it has to allocate.
+fn room_in(edit reservoir: Reservoir<Int>) -> Int {
+  var records = reservoir.kept.take()
+  size = records.size
+  while sim.bytes_allocated(() => records.push(0)) == 0 {}
+  room = records.size - 1
+  records.truncate(size)
+  reservoir.kept = records
+  room
+}
+
+test "a reservoir that gives up its slots gives up their memory too" {
+  var reservoir = large_reservoir(10, 5000, 0)
+  expect room_in(edit reservoir) < 100
 }
