@@ -112,17 +112,23 @@ test "no step changes a record's average weight, in a large reservoir or a long 
 }
 
 // How many records a reservoir has memory for, found by filling it until it has to allocate.
-fn room_in(edit reservoir: Reservoir<Int>) -> Int {
-  var records = reservoir.kept.take()
-  size = records.size
+fn room_in(take reservoir: Reservoir<Int>) -> Int {
+  var records = take reservoir.kept
   while sim.bytes_allocated(() => records.push(0)) == 0 {}
-  room = records.size - 1
-  records.truncate(size)
-  reservoir.kept = records
-  room
+  records.size - 1
 }
 
 test "a reservoir that gives up its slots gives up their memory too" {
-  var reservoir = large_reservoir(10, 5000, 0)
-  expect room_in(edit reservoir) < 100
+  expect room_in(large_reservoir(10, 5000, 0)) < 100
+}
+
+// Each burst is a number of offers, and then of evictions.
+type Bursts = List<(u8, u8)> where it.size <= 6
+
+test "a reservoir's memory is in proportion to its size, whatever its past" (bursts: Bursts) {
+  script = bursts.map(((offers, evictions)) => "+".repeat(offers) + "-".repeat(evictions)).join("")
+  var rng = random.new(1)
+  reservoir = play(steps_of(script), edit rng)
+  size = reservoir.size()
+  expect room_in(take reservoir) <= 4 * size + 8
 }
