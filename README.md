@@ -62,7 +62,7 @@ A record that was dropped is gone, so filling a new slot at once would favor rec
 - A stratum that turns out late to be much more varied catches up only as its records arrive.
 - Each record in a stratum is equally likely, but not each *set* of records, which no reservoir that grows back can offer. Weighted totals are unbiased, but the usual formula for their standard error is only an approximation.
 
-It holds `capacity` records, at most one more for each stratum that has a slot, and each stratum's labels and counts. It takes in one to five million small records a second, fewer as strata run into the tens of thousands.
+It holds `capacity` records, at most one more for each stratum that has a slot, and each stratum's labels and counts. Its lists may have room for up to four times that many records. It takes in one to five million small records a second, fewer as strata run into the tens of thousands.
 
 ## What's proved
 **Equal chances,** in two parts, for any size of reservoir and any length of stream:

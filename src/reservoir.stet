@@ -23,6 +23,8 @@ import ./proofs/fraction { Fraction, mix, whole }
 pub type Reservoir<T: Owned> {
   pub readonly seen: Size,
   kept: List<T>,
+  // The most that `kept` has held before an eviction, since it last freed its spare memory.
+  most_kept: Size,
   runner_up: T?,
   earns: Size,
   price: Size,
@@ -35,7 +37,7 @@ pub type Reservoir<T: Owned> {
 
 // Returns a reservoir that keeps every record until its first eviction.
 pub fn Reservoir.new() -> Reservoir<T> {
-  Reservoir { seen: 0, kept: [], runner_up: none, earns: 1, price: 1, credit: 0 }
+  Reservoir { seen: 0, kept: [], most_kept: 0, runner_up: none, earns: 1, price: 1, credit: 0 }
 }
 
 pub fn Reservoir.size(self) -> Size { @kept.size }
@@ -108,10 +110,18 @@ pub fn Reservoir.evict(edit self, edit dice: any Dice) {
 
   place = @place_for_runner_up(edit dice)
   if @runner_up.take() is some(record) and place is some(at) { @kept[at] = record }
+  @most_kept = max(@most_kept, @kept.size)
   _ = @kept.swap_remove(dice.pick(@kept.size))
   @earns = @kept.size
   @price = @seen
   @credit = 0
+
+  // Each stratum in turn may have most of the slots, so it mustn't keep the memory for them.
+  // Waiting until half are gone keeps the copying in proportion to the evictions.
+  if @kept.size <= @most_kept / 2 {
+    @kept.shrink_to_fit()
+    @most_kept = @kept.size
+  }
 }
 
 // Returns `size()` records. Each record seen is among them with a chance of `size()` in `seen`.

@@ -132,3 +132,16 @@ test "a reservoir's memory is in proportion to its size, whatever its past" (bur
   size = reservoir.size()
   expect room_in(take reservoir) <= 4 * size + 8
 }
+
+test "a reservoir that keeps its size doesn't keep moving its records" {
+  size = each(63, 64, 65, 500)
+  var reservoir = large_reservoir(size, 1000, 0), rng = random.new(1)
+  bytes = sim.bytes_allocated(
+    () => for _ in 0..5000 {
+      reservoir.offer(0, edit rng)
+      if reservoir.size() > size { reservoir.evict(edit rng) }
+    }
+  )
+
+  expect bytes <= 8 * 4 * size
+}
