@@ -128,3 +128,20 @@ test "an integer type of up to 32 bits is its own range" {
   expect find_field<Widths>(name)?.kind == kind
   expect value_of(Widths {}, name) == :exact(value)
 }
+
+type Scaled = Usd where 1500e-3 <= it <= 2.5e1
+type Warm = F64 where 0.0 < it < 30.0
+
+data Loose { scaled: Scaled, passing: Passing, warm: Warm }
+  where 10 <= passing <= 900, 0.0 <= warm <= 30.0
+
+test "an end may have an exponent either way" {
+  expect find_field<Loose>("scaled")?.kind
+    == Kind.exact(ExactRange { low: 150, high: 2500, places: 2 })
+}
+
+test "a looser condition on the record doesn't widen a field's range" {
+  expect find_field<Loose>("passing")?.kind == Kind.exact(ExactRange { low: 50, high: 100 })
+  (low, high) = (FloatEnd { value: 0.0, is_open: true }, FloatEnd { value: 30.0, is_open: true })
+  expect find_field<Loose>("warm")?.kind == Kind.float(FloatRange { low, high })
+}

@@ -196,3 +196,19 @@ test "a condition on other fields leaves an integer type's own range" {
   grouping = Grouping<Shift>.new([:bands("our", 2)], none)
   expect grouping.describe(grouping.labels(Shift {})) == "0 <= our <= 127"
 }
+
+type Five = Int where 5 <= it <= 5
+type Impossible = Five where it > 5
+
+data Narrow { five: Five = 5, impossible: Impossible? = none }
+
+test "a range of one value is one band, and an empty range can't be cut" {
+  grouping = Grouping<Narrow>.new([:bands("five", 3)], none)
+  expect grouping.describe(grouping.labels(Narrow {})) == "five = 5"
+  expect Grouping<Narrow>.new([:bands("impossible", 3)], none) fails :no_range("impossible")
+}
+
+test "text is grouped exactly as it's written" (generated: Text) {
+  site = each(generated, " Pier ")
+  expect Grouping<Row>.new([:value("site")], none).labels(Row { site }) == [:value(site)]
+}
