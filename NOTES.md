@@ -1,6 +1,10 @@
 # Notes
 
 ## Open questions about the spec
+- **May a young stratum have more slots than its spread so far earns?** It gets no more, as the spec says. But equal chances mean that the share of its records that's sampled can never rise again, so a few similar records at its start hold it down for good. Of two strata of 10,000 records and about the same spread, the second gets 78 of 1,000 slots if its first 200 measurements are equal. Sorted streams, and measurements that are mostly 0, do the same. The alternative is to judge a young stratum by the others' spread until it has enough records of its own.
+- **What about a range that can't be read exactly?** A condition that isn't a plain range, such as `it is 50..=100`, is passed over, and any wider range that's declared is cut. A named Decimal constant of over 15 digits comes rounded to a float, so a valid value may lie just beyond the outer band that it's put in. The alternative is to refuse both, which would also refuse records with a condition such as `tax <= amount`.
+- **Should an i32 or a u32 be a range by itself?** It is, so amounts in a plain i32 usually all fall in one or two bands. The alternative is to refuse it, as an Int is.
+- **Are Durations and Moments numeric fields?** They're refused, even with a declared range, so a caller has to store a count of milliseconds. The alternative is to read them as microseconds.
 - **Should slots move only when a stratum appears?** A new stratum has one record and no spread, so Neyman allocation gives it one slot. If nothing moved after that, the last stratum to appear would keep one slot however large it grew. So slots also move whenever a reservoir can fairly hold one more record.
 - **What is a reservoir's size while fewer records have been seen than there are slots?** It's taken to be its slots, full or empty. Every record is kept until the slots run out, and the empty ones are counted with the first stratum until another needs them. Before the first record there's no reservoir to count them with.
 - **Whose spread?** The spec doesn't say, so the caller names one numeric field, or none. With none, slots go in proportion to size.
@@ -19,7 +23,8 @@
 - A record whose measured field is none, infinite or NaN is counted and sampled like any other, but adds nothing to the spread.
 - Neyman allocation gives a stratum with no spread just one slot, once other strata can use the rest. Strata with no spread share what's left in proportion to their sizes.
 - If two strata would lose the same by giving up a slot, the one that appeared later does.
-- A value on the edge between two bands is in the upper one. A range with fewer values than bands gets a band for each value.
+- A value on the edge between two bands is in the upper one. A float's edges are worked out in decimal, to 18 digits of the range's larger end, and rounded to the field's own type.
+- An integer's or a Decimal's range with fewer values than bands gets a band for each value.
 - If several `where`s bound a field, the narrowest range counts. An integer type of up to 32 bits is a range by itself, but of wider ones only the 0 of u64 and Size counts. A bound beyond 2^64 either way isn't read for an integer or a Decimal.
 - If a condition that isn't a plain range mentions a field, its integer type's limits don't count, apart from an unsigned type's 0. Bands are then refused unless the ends are declared.
 - A variant is grouped by its case alone, whatever the case holds.

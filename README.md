@@ -59,10 +59,10 @@ A chosen field may be optional, and none is then a group of its own. The record'
 A new stratum takes a slot from the stratum that Neyman allocation says needs it least, which evicts a random record. Slots go on moving in that way as sizes and spreads change.
 
 A record that was dropped is gone, so filling a new slot at once would favor recent records. A reservoir only takes a slot when it can fill it without raising anyone's chance. That has two consequences:
-- A stratum that turns out late to be much more varied catches up only as its records arrive.
+- The share of a stratum's records that's sampled never rises. If its first measurements are alike, as in a sorted stream, it can end with far fewer slots than Neyman's formula gives it, and estimates are then less precise. If that's likely, consider `spread_of: none`, which goes by size alone.
 - Each record in a stratum is equally likely, but not each *set* of records, which no reservoir that grows back can offer. Weighted totals are unbiased, but the usual formula for their standard error is only an approximation.
 
-It holds `capacity` records, at most one more for each stratum that has a slot, and each stratum's labels and counts. Its lists may have room for up to four times that many records. It takes in one to five million small records a second, fewer as strata run into the tens of thousands.
+It holds `capacity` records, at most one more for each stratum that has a slot, and each stratum's labels and counts. Its lists may have room for up to about four times that many records. It takes in one to five million small records a second, fewer as strata run into the tens of thousands.
 
 ## What's proved
 **Equal chances,** in two parts, for any size of reservoir and any length of stream:
@@ -82,13 +82,14 @@ That the two add up to a fair `Sampler`, with its real random numbers, is only t
 - From the first record on, the slots add up to the capacity. The sample has that many records, or as many as have been added if that's fewer.
 - The first `capacity` strata each have at least one record in the sample.
 - When one of those earns a slot and none is empty, the slot comes from the stratum with the lowest Neyman score among those that have one to spare, or in a tie the one that appeared later. That may be the same stratum. Every other stratum is left as it was.
-- An integer or a Decimal lies between the edges of the band that it's given.
+- An integer or a Decimal that's inside the range that was read lies between the edges of the band that it's given. Reading the range is only tested, and NOTES.md has a case where it's slightly off.
 
 The proofs cover calls that return. They're checked for the record type in proved.stet, and those of equal chances for records that are numbers. They aren't run again for your own type.
 
 ## What's only tested
 - That the random numbers fall with the right odds, and that a whole `Sampler` gives equal chances. The tests count each record over many seeds, with up to 6,000 slots and 30,000 records.
 - The formulas for the spread and the Neyman score, against the textbook's.
-- On a long stream with steady spreads, the slots come within one of Neyman's shares, whether its strata are mixed or come one after another.
+- On one long stream whose strata show their true spreads from their first records, the slots come within one of Neyman's shares, whether the strata are mixed or come one after another. Other streams can end far from those shares.
 - That a stratum's weights add up to its count, to within rounding, and the bias and variance of an estimated total.
-- Reading fields and their ranges, and so giving a record its labels and its measurement. The edges of a float's bands, and the strata's names.
+- Reading fields and their ranges, and so giving a record its labels and its measurement. That bands are of equal width, the edges of a float's bands, and the strata's names.
+- That a reservoir's memory stays in proportion to its size.

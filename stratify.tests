@@ -198,3 +198,13 @@ test "a plan with nothing to group by has one stratum" {
   for sale in shifting_stream() { sampler.add(sale) }
   expect sampler.strata().map(stratum => (stratum.seen, stratum.records.size)) == [(150, 7)]
 }
+
+// NOTES.md asks the owner about this. By Neyman's formula the two would have about half each.
+test "a stratum that starts with no spread never gets back the rate that it lost" {
+  readings = List.filled_by(20_000, at => Reading {
+    region: if at < 10_000 { :north } else { :south },
+    heat: if 10_000 <= at < 10_200 { 0.0 } else { F64(at % 3 - 1) },
+  })
+
+  expect strata_of(readings, 1000).map(stratum => stratum.slots) == [922, 78]
+}
