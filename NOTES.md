@@ -2,13 +2,7 @@
 
 ## Open questions about the spec
 - **May a young stratum have more slots than its spread so far earns?** It gets no more, as the spec says. But equal chances mean that the share of its records that's sampled can never rise again, so a few similar records at its start hold it down for good. Of two strata of 10,000 records and about the same spread, the second gets 78 of 1,000 slots if its first 200 measurements are equal. Sorted streams, and measurements that are mostly 0, do the same. The alternative is to judge a young stratum by the others' spread until it has enough records of its own.
-- **What about a range that can't be read exactly?** A condition that isn't a plain range, such as `it is 50..=100`, is passed over, and any wider range that's declared is cut. A named Decimal constant of over 15 digits comes rounded to a float, so a valid value may lie just beyond the outer band that it's put in. The alternative is to refuse both, which would also refuse records with a condition such as `tax <= amount`.
 - **Should an i32 or a u32 be a range by itself?** It is, so amounts in a plain i32 usually all fall in one or two bands. The alternative is to refuse it, as an Int is.
-- **Are Durations and Moments numeric fields?** They're refused, even with a declared range, so a caller has to store a count of milliseconds. The alternative is to read them as microseconds.
-- **Should slots move only when a stratum appears?** A new stratum has one record and no spread, so Neyman allocation gives it one slot. If nothing moved after that, the last stratum to appear would keep one slot however large it grew. So slots also move whenever a reservoir can fairly hold one more record.
-- **What is a reservoir's size while fewer records have been seen than there are slots?** It's taken to be its slots, full or empty. Every record is kept until the slots run out, and the empty ones are counted with the first stratum until another needs them. Before the first record there's no reservoir to count them with.
-- **Whose spread?** The spec doesn't say, so the caller names one numeric field, or none. With none, slots go in proportion to size.
-- **Who keeps a slot when there are more strata than slots?** The strata that appeared first. A later one is still counted, but it has no sample.
 
 ## Rules that must always hold
 1. Within a stratum, every record seen has the same chance of being in the sample, however often slots have moved.
@@ -19,6 +13,9 @@
 6. A slot is always taken from the stratum where Neyman allocation values it least.
 
 ## Other rules
+- A reservoir's size is its slots, full or empty. Every record is kept until the slots run out, and the empty ones are counted with the first stratum until another needs them.
+- Slots move when a stratum appears, and whenever a reservoir can fairly hold one more record.
+- With more strata than slots, the first to appear keep them. A later one is still counted, but it has no sample.
 - A stratum's spread is the standard deviation of all its records, sampled or not, with n as the divisor.
 - A record whose measured field is none, infinite or NaN is counted and sampled like any other, but adds nothing to the spread.
 - Neyman allocation gives a stratum with no spread just one slot, once other strata can use the rest. Strata with no spread share what's left in proportion to their sizes.
@@ -27,6 +24,7 @@
 - An integer's or a Decimal's range with fewer values than bands gets a band for each value.
 - If several `where`s bound a field, the narrowest range counts. An integer type of up to 32 bits is a range by itself, but of wider ones only the 0 of u64 and Size counts. A bound beyond 2^64 either way isn't read for an integer or a Decimal.
 - If a condition that isn't a plain range mentions a field, its integer type's limits don't count, apart from an unsigned type's 0. Bands are then refused unless the ends are declared.
+- A Duration or a Moment can't be chosen or measured, even with a declared range.
 - A variant is grouped by its case alone, whatever the case holds.
 - Only a record's own fields can be chosen, and not those of a record inside it.
 - A plan with nothing in `by` has one stratum, for all records.

@@ -53,6 +53,10 @@ You can ask for the sample at any point, and go on adding. The same seed and str
 - `:bands(name, count)` cuts an integer's, Decimal's or float's range into bands of equal width. The range comes from a `where` on the field's type or on the record, such as `0 <= it < 100`, with a number or a constant at each end. Write it as a condition of its own: `where 1 <= stars <= 5, age >= 18` is read, but not if `and` joins the two.
 - `spread_of` names the number whose total or mean you want to estimate. With `none`, slots go by size alone.
 
+Two kinds of range aren't read as they're written, and give no error:
+- A condition that isn't a plain range, such as `it is 50..=100`, is passed over if a wider range is also declared, and the wider one is cut. Write `50 <= it <= 100` instead.
+- A Decimal bound that's a named constant of over 15 digits is read rounded, so a value may lie just beyond the outer band that it's put in. Write the number itself in the `where` instead.
+
 A chosen field may be optional, and none is then a group of its own. The record's other fields can have any type. If it's declared with `type` and not `data`, add the line `pub Invoice is stratify.Readable { may read }` beside it. Your own generic code asks for `R: stratify.Readable`.
 
 ## How it stays fair
@@ -82,7 +86,7 @@ That the two add up to a fair `Sampler`, with its real random numbers, is only t
 - From the first record on, the slots add up to the capacity. The sample has that many records, or as many as have been added if that's fewer.
 - The first `capacity` strata each have at least one record in the sample.
 - When one of those earns a slot and none is empty, the slot comes from the stratum with the lowest Neyman score among those that have one to spare, or in a tie the one that appeared later. That may be the same stratum. Every other stratum is left as it was.
-- An integer or a Decimal that's inside the range that was read lies between the edges of the band that it's given. Reading the range is only tested, and NOTES.md has a case where it's slightly off.
+- An integer or a Decimal that's inside the range that was read lies between the edges of the band that it's given. Reading the range is only tested, and has the two limits under "Choosing fields".
 
 The proofs cover calls that return. They're checked for the record type in proved.stet, and those of equal chances for records that are numbers. They aren't run again for your own type.
 

@@ -212,3 +212,25 @@ test "text is grouped exactly as it's written" (generated: Text) {
   site = each(generated, " Pier ")
   expect Grouping<Row>.new([:value("site")], none).labels(Row { site }) == [:value(site)]
 }
+
+type Mark = Int where 0 <= it <= 100
+type MatchedPass = Mark where it is 50..=100
+type PlainPass = Mark where 50 <= it <= 100
+
+data Exam { matched: MatchedPass = 50, plain: PlainPass = 50 }
+
+test "a condition that isn't a plain range is passed over where a wider range is declared" {
+  grouping = Grouping<Exam>.new([:bands("matched", 1), :bands("plain", 1)], none)
+  expect grouping.describe(grouping.labels(Exam {})) == "0 <= matched <= 100, 50 <= plain <= 100"
+}
+
+type Brief = Duration where 0s <= it <= 10s
+
+data Call { length: Duration, brief: Brief, start: Moment }
+
+test "a Duration or a Moment is refused, even with a declared range" {
+  name = each("length", "brief", "start")
+  expect Grouping<Call>.new([:value(name)], none) fails :unsupported(_)
+  expect Grouping<Call>.new([:bands(name, 2)], none) fails :not_a_number(_)
+  expect Grouping<Call>.new([], name) fails :not_a_number(_)
+}
