@@ -234,3 +234,37 @@ test "a Duration or a Moment is refused, even with a declared range" {
   expect Grouping<Call>.new([:bands(name, 2)], none) fails :not_a_number(_)
   expect Grouping<Call>.new([], name) fails :not_a_number(_)
 }
+
+type Positive32 = i32 where it >= 0
+type Small32 = i32 where 0 <= it <= 999
+type SmallUnsigned = u32 where it <= 999
+
+data Amounts {
+  plain: i32 = 5,
+  unsigned: u32 = 5,
+  optional: i32? = 5,
+  positive: Positive32 = 5,
+  small: Small32 = 5,
+  small_unsigned: SmallUnsigned = 5,
+  short: u16 = 5,
+}
+
+test "a 32-bit integer with no declared range can be chosen by value or measured, but not cut" {
+  name = each("plain", "unsigned", "optional", "positive")
+  expect Grouping<Amounts>.new([:bands(name, 5)], none) fails :no_range(_)
+  grouping = Grouping<Amounts>.new([:value(name)], name)
+  expect grouping.labels(Amounts {}) == [:value("5")] and grouping.measurement(Amounts {}) == 5.0
+}
+
+test "a 32-bit integer is cut from its declared range, and a 16-bit one from its type's" {
+  (amounts, name, band) = each(
+    (Amounts {}, "small", "0 <= small <= 199"),
+    (Amounts { small: 999 }, "small", "800 <= small <= 999"),
+    (Amounts {}, "small_unsigned", "0 <= small_unsigned <= 199"),
+    (Amounts { small_unsigned: 999 }, "small_unsigned", "800 <= small_unsigned <= 999"),
+    (Amounts {}, "short", "0 <= short <= 13107"),
+  )
+
+  grouping = Grouping<Amounts>.new([:bands(name, 5)], none)
+  expect grouping.describe(grouping.labels(amounts)) == band
+}
