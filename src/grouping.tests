@@ -268,3 +268,71 @@ test "a 32-bit integer is cut from its declared range, and a 16-bit one from its
   grouping = Grouping<Amounts>.new([:bands(name, 5)], none)
   expect grouping.describe(grouping.labels(amounts)) == band
 }
+
+// Each way that a field can hold a number.
+data Holder<T: Owned> { plain: T, optional: T?, boxed: Box<T>, frozen: Frozen<T> }
+
+// The range that's cut for a type, which has to be the same however the number is held.
+fn range_cut<T: Owned + Copy + fields.FieldType>(value: T) -> Text {
+  holder = Holder { plain: value, optional: value, boxed: Box.of(value), frozen: Frozen.of(value) }
+  ranges = ["plain", "optional", "boxed", "frozen"].map(name => {
+    grouping = Grouping<Holder<T>>.new([:bands(name, 1)], none) catch :no_range(_) {
+      return "refused"
+    }
+
+    grouping.describe(grouping.labels(holder)).replace(name, "it")
+  })
+
+  expect ranges.all(range => range == ranges[0])
+  ranges[0]
+}
+
+type SignedFrom = i32 where it >= 1
+type SignedTo = i32 where it <= 9
+type SignedBoth = SignedFrom where it <= 9
+type SignedBeyond = i32 where -5_000_000_000 <= it <= 5_000_000_000
+type SignedWhole = i32 where -2_147_483_648 <= it <= 2_147_483_647
+type SignedId = distinct i32
+type UnsignedFrom = u32 where it >= 1
+type UnsignedTo = u32 where it <= 9
+type UnsignedBoth = UnsignedFrom where it <= 9
+type UnsignedBeyond = u32 where it <= 5_000_000_000
+type UnsignedWhole = u32 where it <= 4_294_967_295
+type UnsignedId = distinct u32
+
+test "each end that's cut from a type of 32 bits or more is declared, or is an unsigned type's 0" {
+  (range, expected) = each(
+    (range_cut<i32>(5), "refused"),
+    (range_cut<SignedFrom>(5), "refused"),
+    (range_cut<SignedTo>(5), "refused"),
+    (range_cut<SignedBoth>(5), "1 <= it <= 9"),
+    (range_cut<SignedBeyond>(5), "-5000000000 <= it <= 5000000000"),
+    (range_cut<SignedWhole>(5), "-2147483648 <= it <= 2147483647"),
+    (range_cut(SignedId(5)), "refused"),
+    (range_cut<u32>(5), "refused"),
+    (range_cut<UnsignedFrom>(5), "refused"),
+    (range_cut<UnsignedTo>(5), "0 <= it <= 9"),
+    (range_cut<UnsignedBoth>(5), "1 <= it <= 9"),
+    (range_cut<UnsignedBeyond>(5), "0 <= it <= 5000000000"),
+    (range_cut<UnsignedWhole>(5), "0 <= it <= 4294967295"),
+    (range_cut(UnsignedId(5)), "refused"),
+    (range_cut<F32>(5.0), "refused"),
+    (range_cut<Int>(5), "refused"),
+    (range_cut<u64>(5), "refused"),
+    (range_cut<i128>(5), "refused"),
+  )
+
+  expect range == expected
+}
+
+test "a type of 8 or 16 bits is a range by itself" {
+  expect range_cut<u8>(5) == "0 <= it <= 255" and range_cut<i8>(5) == "-128 <= it <= 127"
+  expect range_cut<u16>(5) == "0 <= it <= 65535" and range_cut<i16>(5) == "-32768 <= it <= 32767"
+}
+
+data Ends { a: i32 = 1, b: i32 = 1, c: SignedFrom = 1, d: u32 = 1, e: UnsignedFrom = 1 }
+  where a >= 1, b <= 5, c <= 5, d >= 1, e <= 5
+
+test "a record's own condition has to leave no end of a 32-bit field undeclared" {
+  expect fields_cut(Ends {}, "a b c d e") == ["c", "e"]
+}
