@@ -2,7 +2,6 @@
 
 ## Open questions about the spec
 - **May a young stratum have more slots than its spread so far earns?** It gets no more, as the spec says. But equal chances mean that the share of its records that's sampled can never rise again, so a few similar records at its start hold it down for good. Of two strata of 10,000 records and about the same spread, the second gets 78 of 1,000 slots if its first 200 measurements are equal. Sorted streams, and measurements that are mostly 0, do the same. The alternative is to judge a young stratum by the others' spread until it has enough records of its own.
-- **Should an i32 or a u32 be a range by itself?** It is, so amounts in a plain i32 usually all fall in one or two bands. The alternative is to refuse it, as an Int is.
 
 ## Rules that must always hold
 1. Within a stratum, every record seen has the same chance of being in the sample, however often slots have moved.
@@ -11,6 +10,7 @@
 4. Every record seen is counted in exactly one stratum, and can only be sampled there.
 5. A stratum's weights add up to the number of records seen in it.
 6. A slot is always taken from the stratum where Neyman allocation values it least.
+7. No band is cut from a limit of a 32-bit type that the caller didn't declare, apart from a u32's 0.
 
 ## Other rules
 - A reservoir's size is its slots, full or empty. Every record is kept until the slots run out, and the empty ones are counted with the first stratum until another needs them.
@@ -22,7 +22,7 @@
 - If two strata would lose the same by giving up a slot, the one that appeared later does.
 - A value on the edge between two bands is in the upper one. A float's edges are worked out in decimal, to 18 digits of the range's larger end, and rounded to the field's own type.
 - An integer's or a Decimal's range with fewer values than bands gets a band for each value.
-- If several `where`s bound a field, the narrowest range counts. An integer type of up to 32 bits is a range by itself, but of wider ones only the 0 of u64 and Size counts. A bound beyond 2^64 either way isn't read for an integer or a Decimal.
+- If several `where`s bound a field, the narrowest range counts. An integer type of 8 or 16 bits is a range by itself. A wider one's limits don't narrow a declared range, apart from the 0 of u32, u64 and Size. A bound beyond 2^64 either way isn't read for an integer or a Decimal.
 - If a condition that isn't a plain range mentions a field, its integer type's limits don't count, apart from an unsigned type's 0. Bands are then refused unless the ends are declared.
 - A Duration or a Moment can't be chosen or measured, even with a declared range.
 - A variant is grouped by its case alone, whatever the case holds.

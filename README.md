@@ -50,7 +50,7 @@ You can ask for the sample at any point, and go on adding. The same seed and str
 
 ## Choosing fields
 - `:value(name)` makes a group for each value of a Text, Bool, Char, Date, integer or Decimal, or for each case of a variant.
-- `:bands(name, count)` cuts an integer's, Decimal's or float's range into bands of equal width. The range comes from a `where` on the field's type or on the record, such as `0 <= it < 100`, with a number or a constant at each end. Write it as a condition of its own: `where 1 <= stars <= 5, age >= 18` is read, but not if `and` joins the two.
+- `:bands(name, count)` cuts an integer's, Decimal's or float's range into bands of equal width. The range comes from a `where` on the field's type or on the record, such as `0 <= it < 100`, with a number or a constant at each end. Write it as a condition of its own: `where 1 <= stars <= 5, age >= 18` is read, but not if `and` joins the two. An 8-bit or 16-bit integer type is a range by itself, and an unsigned type's 0 counts as declared. Any other end has to be declared, so a plain `i32`, `u32` or `Int` fails with `no_range`.
 - `spread_of` names the number whose total or mean you want to estimate. With `none`, slots go by size alone.
 
 Two kinds of range aren't read as they're written, and give no error:

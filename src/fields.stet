@@ -138,7 +138,7 @@ fn integers(low: Units?, high: Units?) -> Kind {
   :exact(ExactRange { low, high, is_low_implied: low != 0, is_high_implied: true })
 }
 
-// The limits of a type of over 32 bits don't count as a range, since real data would all fall in
+// The limits of a type of over 16 bits don't count as a range, since real data would all fall in
 // one or two of its bands.
 pub Int is FieldType {
   fn kind() -> Kind { integers(none, none) }
@@ -171,7 +171,7 @@ pub u16 is FieldType {
 }
 
 pub u32 is FieldType {
-  fn kind() -> Kind { integers(u32.min_value(), u32.max_value()) }
+  fn kind() -> Kind { integers(0, none) }
   fn field_value(self) -> Value { :exact(self) }
 }
 
@@ -186,7 +186,7 @@ pub i16 is FieldType {
 }
 
 pub i32 is FieldType {
-  fn kind() -> Kind { integers(i32.min_value(), i32.max_value()) }
+  fn kind() -> Kind { integers(none, none) }
   fn field_value(self) -> Value { :exact(self) }
 }
 

@@ -115,12 +115,12 @@ type Widths { a: u16 = 1, b: u32 = 2, c: i16 = -3, d: i32 = -4, e: u64 = 5, f: i
 
 Widths is Readable { may read }
 
-test "an integer type of up to 32 bits is its own range" {
+test "an integer type of up to 16 bits is its own range" {
   (name, value, kind) = each(
     ("a", 1, integers(0, 65_535)),
-    ("b", 2, integers(0, 4_294_967_295)),
+    ("b", 2, integers(0, none)),
     ("c", -3, integers(-32_768, 32_767)),
-    ("d", -4, integers(-2_147_483_648, 2_147_483_647)),
+    ("d", -4, integers(none, none)),
     ("e", 5, integers(0, none)),
     ("f", -6, integers(none, none)),
   )
