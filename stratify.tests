@@ -199,12 +199,79 @@ test "a plan with nothing to group by has one stratum" {
   expect sampler.strata().map(stratum => (stratum.seen, stratum.records.size)) == [(150, 7)]
 }
 
-// NOTES.md asks the owner about this. By Neyman's formula the two would have about half each.
-test "a stratum that starts with no spread never gets back the rate that it lost" {
+fn slots_of(readings: [Reading], capacity: Capacity) -> List<Int> {
+  strata_of(readings, capacity).map(stratum => stratum.slots)
+}
+
+test "a stratum that starts with no spread isn't starved" {
   readings = List.filled_by(20_000, at => Reading {
     region: if at < 10_000 { :north } else { :south },
     heat: if 10_000 <= at < 10_200 { 0.0 } else { F64(at % 3 - 1) },
   })
 
-  expect strata_of(readings, 1000).map(stratum => stratum.slots) == [922, 78]
+  expect slots_of(readings, 1000) == [503, 497]
+}
+
+type Serial = Int where 0 <= it <= 9_999
+
+data Part { serial: Serial }
+
+test "the later bands of a sorted stream aren't starved" {
+  plan = Plan { by: [:bands("serial", 4)], spread_of: "serial", capacity: 1000, seed: 1 }
+  var sampler = Sampler<Part>.new(plan)
+  for serial in 0..10_000 { sampler.add(Part { serial }) }
+  slots = sampler.strata().map(stratum => stratum.slots)
+  expect slots[..2].sum() == 639 and slots[2..] == [213, 148]
+}
+
+data Payment { region: Text, amount: Int, id: Int = 0 }
+
+fn paid(payments: [Payment], capacity: Capacity, seed: Int = 1) -> List<Stratum<Payment>> {
+  plan = Plan { by: [:value("region")], spread_of: "amount", capacity, seed }
+  var sampler = Sampler<Payment>.new(plan)
+  for id, payment in payments { sampler.add(Payment { ..payment, id }) }
+  sampler.strata()
+}
+
+const rising = List.filled_by(100, at => Payment { region: "sales", amount: at + 1 })
+const fees = List.filled(100, Payment { region: "fees", amount: 25 })
+
+test "a stratum with no spread keeps half its share by size, whether it comes first or last" {
+  expect paid(fees + rising, 20).map(stratum => stratum.slots) == [6, 14]
+  strata = paid(rising + fees, 20)
+  expect strata.map(stratum => stratum.slots) == [15, 5]
+  expect strata[1].spread == 0.0 and strata[1].weight() == 20.0
+}
+
+test "over many seeds, each of a flat stratum's records is sampled as often as the rest" {
+  runs = 2000
+  var times_sampled = List.filled(200, 0)
+  for seed in 0..runs {
+    for stratum in paid(rising + fees, 20, seed) {
+      for payment in stratum.records { times_sampled[payment.id] += 1 }
+    }
+  }
+
+  for id, times in times_sampled {
+    chance = if id < 100 { 0.15 } else { 0.05 }
+    expect (F64(times) - F64(runs) * chance).abs()
+      < 4.5 * (F64(runs) * chance * (1.0 - chance)).sqrt()
+  }
+}
+
+test "strata that Neyman allocation gives over half their shares by size get just that" {
+  payments = List.filled_by(2000, at => if at % 2 == 0 {
+    Payment { region: "a", amount: at / 2 % 2 * 10 }
+  } else {
+    Payment { region: "b", amount: at / 2 % 2 * 20 }
+  })
+
+  expect paid(payments, 30).map(stratum => stratum.slots) == [10, 20]
+}
+
+test "a new stratum gets its slot even if no other has one to spare" {
+  payments = rising + ["b", "c", "d", "e"].map(region => Payment { region, amount: 1 })
+  expect paid(payments[..103], 4).map(stratum => stratum.slots) == [1, 1, 1, 1]
+  expect paid(payments, 4).map(stratum => (stratum.seen, stratum.slots))
+    == [(100, 1), (1, 1), (1, 1), (1, 1), (1, 0)]
 }
