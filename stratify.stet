@@ -176,6 +176,11 @@ pub fn Sampler.strata<R: Owned + Copy>(self) -> List<Stratum<R>> {
       and (@seen() < @capacity() or stratum.records.size == stratum.slots)
   }
 
+  // However a stratum starts, it has at least half its share by size, rounded down.
+  claim if @seen() >= @capacity() and 2 * result.size <= @capacity() {
+    every stratum in result { stratum.records.size >= @capacity() * stratum.seen / (2 * @seen()) }
+  }
+
   claim result.all_distinct(stratum => stratum.labels)
   claim every stratum in result {
     every record: R {

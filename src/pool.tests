@@ -128,3 +128,79 @@ test "a long stream ends near Neyman's shares, even if each stratum comes after 
   sizes = sizes_after(200, three_strata(each(false, true))).sorted()
   for at, share in [20, 60, 120] { expect (sizes[at] - share).abs() <= 1 }
 }
+
+// A stretch of a stream, in which some strata take turns and their measurements swing by up to
+// `swing` times 10 or so. With 0 they're flat, and with so few choices ties are common.
+data Stretch { first: Few, others: Few, length: Length, swing: Swing }
+
+type Few = Size where it <= 11
+type Length = Size where 1 <= it <= 60
+type Swing = Size where it <= 2
+type Stretches = List<Stretch> where it.size <= 12
+type Slots = Size where 1 <= it <= 60
+
+fn stream_from(stretches: [Stretch]) -> List<Arrival> {
+  pairs = stretches.flat_map(stretch => List.filled_by(stretch.length, at => {
+    (u8(stretch.first + at % (stretch.others + 1)), i8(at % 13 * stretch.swing))
+  }))
+
+  numbered(pairs, 256)
+}
+
+test "no stratum ever has less than half its share by size" (stretches: Stretches, extra: Slots) {
+  stream = stream_from(stretches)
+  strata = Set.of(stream.map(arrival => arrival.stratum)).size
+  capacity = max(2 * strata, 1) + each(0, extra)
+  var pool = Pool<Int>.new(capacity), rng = random.new(1)
+  for id, arrival in stream {
+    pool.add(arrival.stratum, id, arrival.measurement, edit rng)
+    if pool.seen < capacity { continue }
+    for stratum in pool.strata {
+      expect stratum.size() >= capacity * stratum.seen() / (2 * pool.seen)
+    }
+  }
+}
+
+// A slow model of who has the slots. A stratum samples at the rate that its last eviction left it,
+// which is `kept` in `out_of`. It takes Neyman's scores as given, since neyman.tests checks those.
+data Modeled { seen: Size = 0, kept: Size = 1, out_of: Size = 1, spread: Spread = Spread.new() }
+
+fn Modeled.slots(self) -> Size { @seen * @kept / @out_of }
+
+fn add_to_model(edit model: List<Modeled>, capacity: Capacity, arrival: Arrival) {
+  if arrival.stratum == model.size { model.push(Modeled {}) }
+  model[arrival.stratum].seen += 1
+  model[arrival.stratum].spread = model[arrival.stratum].spread.including(arrival.measurement)
+  if model.sum(stratum => stratum.slots()) <= capacity { return }
+
+  all_seen = model.sum(stratum => stratum.seen)
+  with_several = List.filled_by(model.size, at => at).filter(at => model[at].slots() > 1)
+  with_spare = with_several.filter(at => {
+    share = F64(capacity * model[at].seen) / F64(all_seen)
+    F64(model[at].slots() - 1) >= share / 2.0
+  })
+
+  candidates = if with_spare.is_empty() { with_several } else { with_spare }
+  cheapest = candidates.min_by(at => {
+    loss = loss_of_slot(model[at].seen, model[at].spread.deviation, model[at].slots())
+    (loss else panic("it has several slots"), -at)
+  })
+
+  edit donor = model[cheapest else arrival.stratum]
+  donor.kept = donor.slots() - 1
+  donor.out_of = donor.seen
+}
+
+test "the slots are the model's after every record" (stretches: Stretches, slots: Slots) {
+  stream = stream_from(stretches)
+  strata = Set.of(stream.map(arrival => arrival.stratum)).size
+
+  // With few more slots than strata, there are times when none has one to spare.
+  capacity = each(slots, strata + 1 + slots / 10)
+  var pool = Pool<Int>.new(capacity), model = List<Modeled>(), rng = random.new(1)
+  for id, arrival in stream {
+    pool.add(arrival.stratum, id, arrival.measurement, edit rng)
+    add_to_model(edit model, capacity, arrival)
+    expect pool.strata.map(stratum => stratum.size()) == model.map(stratum => stratum.slots())
+  }
+}
