@@ -1,7 +1,7 @@
 # Notes
 
 ## Open questions about the spec
-- **May a young stratum have more slots than its spread so far earns?** It gets no more, as the spec says. But equal chances mean that the share of its records that's sampled can never rise again, so a few similar records at its start hold it down for good. Of two strata of 10,000 records and about the same spread, the second gets 78 of 1,000 slots if its first 200 measurements are equal. Sorted streams, and measurements that are mostly 0, do the same. The alternative is to judge a young stratum by the others' spread until it has enough records of its own.
+None.
 
 ## Rules that must always hold
 1. Within a stratum, every record seen has the same chance of being in the sample, however often slots have moved.
@@ -9,8 +9,9 @@
 3. While there are no more strata than slots, every stratum has at least one record in the sample.
 4. Every record seen is counted in exactly one stratum, and can only be sampled there.
 5. A stratum's weights add up to the number of records seen in it.
-6. A slot is always taken from the stratum where Neyman allocation values it least.
-7. No band is cut from a limit of a 32-bit type that the caller didn't declare, apart from a u32's 0.
+6. A slot is always taken from the stratum where Neyman allocation values it least, among those with one to spare (as README.md defines that), or if none has, among those with more than one.
+7. Once the slots are full, and while there are at most half as many strata as slots, every stratum's sample has at least half its share by size, rounded down, after every record.
+8. No band is cut from a limit of a 32-bit type that the caller didn't declare, apart from a u32's 0.
 
 ## Other rules
 - A reservoir's size is its slots, full or empty. Every record is kept until the slots run out, and the empty ones are counted with the first stratum until another needs them.
@@ -18,7 +19,8 @@
 - With more strata than slots, the first to appear keep them. A later one is still counted, but it has no sample.
 - A stratum's spread is the standard deviation of all its records, sampled or not, with n as the divisor.
 - A record whose measured field is none, infinite or NaN is counted and sampled like any other, but adds nothing to the spread.
-- Neyman allocation gives a stratum with no spread just one slot, once other strata can use the rest. Strata with no spread share what's left in proportion to their sizes.
+- In deciding who has a slot to spare, a share by size counts the record that's being added. Half of it isn't rounded, and exactly half is enough.
+- A stratum with no spread gives up the slots that it can spare before any that has a spread. Among themselves, such strata give them up so as to stay in proportion to their sizes.
 - If two strata would lose the same by giving up a slot, the one that appeared later does.
 - A value on the edge between two bands is in the upper one. A float's edges are worked out in decimal, to 18 digits of the range's larger end, and rounded to the field's own type.
 - An integer's or a Decimal's range with fewer values than bands gets a band for each value.

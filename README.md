@@ -1,5 +1,5 @@
 # stratify
-Keeps a fair sample from each group in a stream of records, without knowing the groups in advance or holding the stream. You name fields of your own record type, and each combination of their values is a group, or *stratum*. The strata share a fixed number of slots by Neyman allocation, which gives more to those that are larger or more varied.
+Keeps a fair sample from each group in a stream of records, without knowing the groups in advance or holding the stream. You name fields of your own record type, and each combination of their values is a group, or *stratum*. The strata share a fixed number of slots by Neyman allocation, which gives more to those that are larger or more varied, but leaves each at least half its share by size where there's room.
 
 Add it to a project with `stet add DIR me/stratify`, where DIR is this folder.
 
@@ -33,7 +33,7 @@ fn main() {
 region = north, 0 <= amount <= 499: 19 of 3000
 region = north, 500 <= amount <= 999: 19 of 3000
 region = south, 0 <= amount <= 499: 12 of 4000
-estimated total: 3437053
+estimated total: 3449035
 ```
 
 demo/main.stet is a longer example.
@@ -60,10 +60,12 @@ Two kinds of range aren't read as they're written, and give no error:
 A chosen field may be optional, and none is then a group of its own. The record's other fields can have any type. If it's declared with `type` and not `data`, add the line `pub Invoice is stratify.Readable { may read }` beside it. Your own generic code asks for `R: stratify.Readable`.
 
 ## How it stays fair
-A new stratum takes a slot from the stratum that Neyman allocation says needs it least, which evicts a random record. Slots go on moving in that way as sizes and spreads change.
+A new stratum takes a slot from the stratum that Neyman allocation values least among those with one to spare, which evicts a random record. Slots go on moving in that way as sizes and spreads change.
+
+A stratum's *share by size* is the capacity, times the records seen in it, divided by all the records seen. It has a slot to spare only if, without that slot, it would still have at least one, and at least half its share by size. If none has one to spare, as can happen when the strata are more than half as many as the slots, the choice is among all that have more than one. This goes for every plan, whether or not it names a spread.
 
 A record that was dropped is gone, so filling a new slot at once would favor recent records. A reservoir only takes a slot when it can fill it without raising anyone's chance. That has two consequences:
-- The share of a stratum's records that's sampled never rises. If its first measurements are alike, as in a sorted stream, it can end with far fewer slots than Neyman's formula gives it, and estimates are then less precise. If that's likely, consider `spread_of: none`, which goes by size alone.
+- The share of a stratum's records that's sampled never rises. Keeping half its share by size limits the harm of a flat start, but no more. A stratum whose first measurements are alike, as in a sorted stream, may still end well short of its Neyman share, and one that stays flat keeps slots that others could use. Either makes estimates less precise. If flat starts are likely, consider `spread_of: none`, which goes by size alone.
 - Each record in a stratum is equally likely, but not each *set* of records, which no reservoir that grows back can offer. Weighted totals are unbiased, but the usual formula for their standard error is only an approximation.
 
 It holds `capacity` records, at most one more for each stratum that has a slot, and each stratum's labels and counts. Its lists may have room for up to about four times that many records. It takes in one to five million small records a second, fewer as strata run into the tens of thousands.
@@ -85,7 +87,8 @@ That the two add up to a fair `Sampler`, with its real random numbers, is only t
 - A record changes no other stratum's spread, and none at all if its measurement is missing, infinite or NaN.
 - From the first record on, the slots add up to the capacity. The sample has that many records, or as many as have been added if that's fewer.
 - The first `capacity` strata each have at least one record in the sample.
-- When one of those earns a slot and none is empty, the slot comes from the stratum with the lowest Neyman score among those that have one to spare, or in a tie the one that appeared later. That may be the same stratum. Every other stratum is left as it was.
+- When one of those earns a slot and none is empty, the slot comes from the stratum with the lowest Neyman score among those that have one to spare, or if none has, among those with more than one. In a tie it's the one that appeared later. That may be the same stratum. Every other stratum is left as it was.
+- Once the slots are full, and while there are at most half as many strata as slots, every stratum's sample has at least half its share by size, rounded down, after every record.
 - An integer or a Decimal that's inside the range that was read lies between the edges of the band that it's given. Reading the range is only tested, and has the two limits under "Choosing fields".
 
 The proofs cover calls that return. They're checked for the record type in proved.stet, and those of equal chances for records that are numbers. They aren't run again for your own type.
@@ -93,7 +96,7 @@ The proofs cover calls that return. They're checked for the record type in prove
 ## What's only tested
 - That the random numbers fall with the right odds, and that a whole `Sampler` gives equal chances. The tests count each record over many seeds, with up to 6,000 slots and 30,000 records.
 - The formulas for the spread and the Neyman score, against the textbook's.
-- On one long stream whose strata show their true spreads from their first records, the slots come within one of Neyman's shares, whether the strata are mixed or come one after another. Other streams can end far from those shares.
+- On one long stream whose strata show their true spreads from their first records, and whose Neyman shares are over half their shares by size, the slots come within one of Neyman's shares, whether the strata are mixed or come one after another. Other streams can end far from those shares.
 - That a stratum's weights add up to its count, to within rounding, and the bias and variance of an estimated total.
 - Reading fields and their ranges, and so giving a record its labels and its measurement. That bands are of equal width, the edges of a float's bands, and the strata's names.
 - That a reservoir's memory stays in proportion to its size.

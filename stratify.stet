@@ -37,7 +37,8 @@ pub data Plan {
   // There's a stratum for each combination of these that appears.
   by: List<By>,
   // The numeric field whose total or mean you want to estimate. Strata get slots in proportion to
-  // their size times its spread, or with none, to their size alone.
+  // their size times its spread, or with none, to their size alone. Either way, a stratum only
+  // goes below half its share by size if no other has a slot to spare.
   spread_of: Text?,
   // How many records the sample has, over all strata.
   capacity: Capacity,
@@ -178,7 +179,9 @@ pub fn Sampler.strata<R: Owned + Copy>(self) -> List<Stratum<R>> {
 
   // However a stratum starts, it has at least half its share by size, rounded down.
   claim if @seen() >= @capacity() and 2 * result.size <= @capacity() {
-    every stratum in result { stratum.records.size >= @capacity() * stratum.seen / (2 * @seen()) }
+    every stratum in result {
+      stratum.records.size >= @capacity() * stratum.seen / (2 * @seen())
+    }
   }
 
   claim result.all_distinct(stratum => stratum.labels)
@@ -186,6 +189,14 @@ pub fn Sampler.strata<R: Owned + Copy>(self) -> List<Stratum<R>> {
     every record: R {
       stratum.records.count_of(record) <= @copies_in(stratum.labels, record)
     }
+  }
+
+  prove every at in 0..@pool.strata.size {
+    if @seen() >= @capacity() and 2 * @pool.strata.size <= @capacity() {
+      @pool.strata[at].size() >= @capacity() * @pool.strata[at].seen() / (2 * @seen())
+    }
+  } by {
+    pool.has_half_share(@pool, at)
   }
 
   empty_slots = max(@capacity() - @seen(), 0)

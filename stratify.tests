@@ -83,7 +83,7 @@ test "over many seeds, each record is sampled as often as the rest of its stratu
   }
 
   strata = sampler_of(sales, 12).strata()
-  expect strata.map(stratum => stratum.slots) == [1, 10, 1]
+  expect strata.map(stratum => stratum.slots) == [3, 8, 1]
   for id, sale in sales {
     stratum = strata.first_where(s => s.records[0].region == sale.region) else panic("it's there")
     chance = F64(stratum.slots) / F64(stratum.seen)
@@ -162,7 +162,7 @@ fn strata_of(readings: [Reading], capacity: Capacity) -> List<Stratum<Reading>> 
   sampler.strata()
 }
 
-test "a record with no usable measurement is counted and sampled, but wins no slots" {
+test "a record with no usable measurement is counted and sampled, but adds no spread" {
   unusable: F64? = each(none, F64.nan(), F64.infinity(), -F64.infinity())
   readings = List.filled_by(400, at => if at % 2 == 0 {
     Reading { region: :north, heat: if at % 4 == 0 { unusable } else { 100.0 } }
@@ -171,7 +171,7 @@ test "a record with no usable measurement is counted and sampled, but wins no sl
   })
 
   expect strata_of(readings, 10).map(stratum => (stratum.seen, stratum.slots))
-    == [(200, 1), (200, 9)]
+    == [(200, 3), (200, 7)]
   expect strata_of(readings, 10)[0].spread == 0.0
   expect strata_of(readings, 400)[0].records.count(reading => reading.heat != 100.0) == 100
 }
@@ -199,17 +199,13 @@ test "a plan with nothing to group by has one stratum" {
   expect sampler.strata().map(stratum => (stratum.seen, stratum.records.size)) == [(150, 7)]
 }
 
-fn slots_of(readings: [Reading], capacity: Capacity) -> List<Int> {
-  strata_of(readings, capacity).map(stratum => stratum.slots)
-}
-
 test "a stratum that starts with no spread isn't starved" {
   readings = List.filled_by(20_000, at => Reading {
     region: if at < 10_000 { :north } else { :south },
     heat: if 10_000 <= at < 10_200 { 0.0 } else { F64(at % 3 - 1) },
   })
 
-  expect slots_of(readings, 1000) == [503, 497]
+  expect strata_of(readings, 1000).map(stratum => stratum.slots) == [503, 497]
 }
 
 type Serial = Int where 0 <= it <= 9_999

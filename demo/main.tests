@@ -6,6 +6,6 @@ test "the west, which opens late, still gets its share" {
   expect code == 0
   rows = stdout.out.utf8_lossy().lines().map(line => line.words().list().join(" "))
 
-  // By Neyman's formula, its share of the 200 is 35.1.
-  expect rows.has("office = west, 0.00 <= amount <= 2999.99 11756 858 35 335.9")
+  // The north keeps 42 for its size. By Neyman's formula, this stratum's share of the rest is 33.0.
+  expect rows.has("office = west, 0.00 <= amount <= 2999.99 11756 858 33 356.2")
 }

@@ -34,7 +34,7 @@ pub type Loss = (u64, u64)
 // Neyman allocation minimizes the variance of an estimated total, to which a stratum contributes
 // (seen * deviation)^2 / slots. This is the square root of how much that grows with one slot fewer.
 // Always evicting where it's least gives the best allocation in whole numbers (Wright, 2012).
-// Returns none if the stratum has no slot to spare.
+// Returns none if the stratum would be left with no slot.
 pub fn loss_of_slot(seen: Size, deviation: F64, slots: Size) -> Loss? {
   claim (result is none) == (slots <= 1)
 

@@ -1,14 +1,15 @@
 // The reservoirs of all the strata, which share a fixed number of slots.
 //
 // A reservoir grows when its stratum first appears, and whenever it can fairly hold another record.
-// If that takes the pool over its capacity, Neyman allocation says who gives up a slot.
+// If that takes the pool over its capacity, donors.stet says who gives up a slot.
 
-part proofs/fixed_sizes
+part proofs/fixed_sizes, proofs/half_share
 
 import random
 import ./dice { Dice }
+import ./donors { Donors, falls_short, wait_holds, wait_to_spare }
 import ./neyman { Loss, Spread, loss_of_slot }
-import ./ranking { Ranking, gives_way }
+import ./ranking { Cost, gives_way }
 import ./reservoir { Counts, Reservoir }
 
 pub type Capacity = Int where it >= 1
@@ -19,12 +20,16 @@ pub fn Stratum.seen(self) -> Size { @reservoir.seen }
 pub fn Stratum.size(self) -> Size { @reservoir.size() }
 fn Stratum.loss(self) -> Loss? { loss_of_slot(@seen(), @spread.deviation, @size()) }
 
+fn Stratum.wait(self, capacity: Capacity, all_seen: Size) -> i128 {
+  wait_to_spare(@seen(), @size(), capacity, all_seen)
+}
+
 // A stratum is known by its position, which is the order in which it appeared.
 pub type Pool<T: Owned> {
   pub readonly capacity: Capacity,
   pub readonly seen: Size,
   pub readonly strata: List<Stratum<T>>,
-  ranking: Ranking,
+  donors: Donors,
 }
   claim @strata.sum(stratum => stratum.seen()) == @seen
   claim @strata.sum(stratum => stratum.size()) == min(@seen, @capacity)
@@ -32,12 +37,15 @@ pub type Pool<T: Owned> {
   claim if @seen <= @capacity {
     every stratum in @strata { stratum.size() == stratum.seen() }
   }
-  claim @strata.size <= @seen and is_ranked(@strata, @ranking)
+  claim @strata.size <= @seen and is_ranked(@strata, @donors, @capacity, @seen)
+  claim if 2 * @strata.size <= @capacity {
+    every stratum in @strata { has_half_rate(stratum.reservoir.counts(), @capacity, @seen) }
+  }
 
 pub fn Pool.new(capacity: Capacity) -> Pool<T> {
   claim result.capacity == capacity and result.seen == 0 and result.strata.is_empty()
 
-  Pool { capacity, seen: 0, strata: [], ranking: Ranking.new() }
+  Pool { capacity, seen: 0, strata: [], donors: Donors.new() }
 }
 
 // Adds a record to a stratum, or to a new one if `position` is just past the last.
@@ -84,39 +92,74 @@ pub fn Pool.add(edit self, position: Size, take record: T, measurement: F64?, ed
 
   if position == @strata.size {
     @strata.push(Stratum { reservoir: Reservoir.new(), spread: Spread.new() })
-    @ranking.push()
+    @donors.push()
   }
 
   @seen += 1
+  @donors.release(@seen)
+  prove every at, stratum in @strata {
+    @donors.waits.times[at] == stratum.wait(@capacity, @seen)
+  } by {
+    wait_holds(stratum.seen(), stratum.size(), @capacity, old @seen, @seen)
+  }
+
   size_before = @strata[position].size()
   @strata[position].spread = @strata[position].spread.including(measurement)
   @strata[position].reservoir.offer(record, edit dice)
-  @ranking.set(position, @strata[position].loss())
+  @donors.set(position, @strata[position].loss(), @strata[position].wait(@capacity, @seen))
   if @seen <= @capacity or @strata[position].size() == size_before { return }
 
   // Once there's a stratum for every slot, a newcomer could only get one by emptying another.
-  donor = if position >= @capacity { position } else { cheapest_donor(@strata, @ranking) }
+  donor = if position >= @capacity {
+    position
+  } else {
+    cheapest_donor(@strata, @donors, @capacity, @seen)
+  }
+
   @strata[donor].reservoir.evict(edit dice)
-  @ranking.set(donor, @strata[donor].loss())
+  @donors.set(donor, @strata[donor].loss(), @strata[donor].wait(@capacity, @seen))
 }
 
-fn cheapest_donor<T: Owned>(strata: [Stratum<T>], ranking: Ranking) -> Size {
-  proved require is_ranked(strata, ranking)
+fn cheapest_donor<T: Owned>(
+  strata: [Stratum<T>],
+  donors: Donors,
+  capacity: Capacity,
+  seen: Size,
+) -> Size {
+  proved require is_ranked(strata, donors, capacity, seen)
+  proved require strata.sum(stratum => stratum.seen()) == seen
+  proved require strata.sum(stratum => stratum.size()) > capacity
   proved require any stratum in strata { stratum.size() >= 2 }
   claim result < strata.size and strata[result].size() >= 2
+  claim 2 * strata.size > capacity
+    or not falls_short(strata[result].seen(), strata[result].size(), capacity, seen)
   claim every at, stratum in strata {
-    if stratum.loss() is some(loss) {
-      strata[result].loss() is some(least) and gives_way(least, result, loss, at)
+    if stratum.cost(capacity, seen) is some(cost) {
+      strata[result].cost(capacity, seen) is some(least) and gives_way(least, result, cost, at)
     }
   }
 
-  donor = ranking.donor() else panic("with more records than strata, one has a slot to spare")
-  donor.position
+  donor = donors.cheapest() else panic("with more records than strata, one has several slots")
+  proof if falls_short(strata[donor].seen(), strata[donor].size(), capacity, seen) {
+    few_slots_if_none_spare(strata, capacity, seen)
+  }
+
+  donor
 }
 
-spec fn is_ranked<T: Owned>(strata: [Stratum<T>], ranking: Ranking) -> Bool {
-  ranking.losses.size == strata.size
-    and every at, stratum in strata { ranking.losses[at] == stratum.loss() }
+spec fn Stratum.cost(self, capacity: Int, all_seen: Int) -> Cost? {
+  (falls_short(@seen(), @size(), capacity, all_seen), try @loss())
+}
+
+spec fn is_ranked<T: Owned>(
+  strata: [Stratum<T>],
+  donors: Donors,
+  capacity: Capacity,
+  seen: Size,
+) -> Bool {
+  donors.waits.times.size == strata.size and every at, stratum in strata {
+    donors.loss(at) == stratum.loss() and donors.waits.times[at] == stratum.wait(capacity, seen)
+  }
 }
 
 spec fn seen_at<T: Owned>(strata: [Stratum<T>], at: Int) -> Int {
@@ -140,19 +183,20 @@ spec fn wanted<T: Owned>(strata: [Stratum<T>], position: Int, at: Int) -> Counts
   if at == position { counts_at(strata, at).after_offer() } else { counts_at(strata, at) }
 }
 
-// Whether the stratum `at` would lose least by giving up one of the slots that it wants, going by
+// Whether it would cost the stratum `at` least to give up one of the slots that it wants, going by
 // the counts and spreads that include the new record.
 spec fn Pool.is_donor(self, before: [Stratum<T>], position: Int, at: Int) -> Bool {
   if position >= @capacity { return at == position }
-  least = @loss_at(at, wanted(before, position, at).size) else return false
+  least = @cost_at(at, wanted(before, position, at).size) else return false
   every other in 0..@strata.size {
-    if @loss_at(other, wanted(before, position, other).size) is some(loss) {
-      gives_way(least, at, loss, other)
+    if @cost_at(other, wanted(before, position, other).size) is some(cost) {
+      gives_way(least, at, cost, other)
     }
   }
 }
 
-spec fn Pool.loss_at(self, at: Int, slots: Int) -> Loss? {
+spec fn Pool.cost_at(self, at: Int, slots: Int) -> Cost? {
   stratum = try @strata.get(at)
-  loss_of_slot(stratum.seen(), stratum.spread.deviation, try Size.of(slots))
+  loss = try loss_of_slot(stratum.seen(), stratum.spread.deviation, try Size.of(slots))
+  (falls_short(stratum.seen(), slots, @capacity, @seen), loss)
 }

@@ -91,7 +91,7 @@ fn variance(stream: [Arrival], sizes: [Int]) -> F64 {
   total
 }
 
-test "no other eviction would make room for a new stratum with less variance" (seed: Int) {
+test "no other spare slot would make room for a new stratum with less variance" (seed: Int) {
   var rng = random.new(seed), pairs = List<(u8, i8)>()
   for _ in 0..100 {
     name = rng.below(4)
@@ -104,17 +104,23 @@ test "no other eviction would make room for a new stratum with less variance" (s
   sizes = sizes_after(20, stream)
   expect sizes.sum() == 20 and sizes.last() == 1
   for donor, size in old_sizes {
-    if size == 1 { continue }
+    seen = stream.count(arrival => arrival.stratum == donor)
+    if size == 1 or 2 * (size - 1) * stream.size < 20 * seen {
+      expect sizes[donor] == size
+      continue
+    }
+
     var other = old_sizes + [1]
     other[donor] -= 1
     expect variance(stream, sizes) <= variance(stream, other) * (1.0 + 1e-12)
   }
 }
 
-// The strata's sizes are as 5 : 3 : 2, and their spreads as 1 : 5 : 15.
-fn three_strata(is_mixed: Bool) -> List<Arrival> {
+// The strata's sizes are as 5 : 3 : 2.
+fn three_strata(spreads: [Int], is_mixed: Bool) -> List<Arrival> {
   var rng = random.new(7), pairs = List<(u8, i8)>()
-  for (name, count, spread) in [(0, 10_000, 1), (1, 6_000, 5), (2, 4_000, 15)] {
+  for name, count in [10_000, 6_000, 4_000] {
+    spread = spreads[name]
     for at in 0..count {
       pairs.push((u8(name), i8(if at % 2 == 0 { spread } else { -spread })))
     }
@@ -125,8 +131,27 @@ fn three_strata(is_mixed: Bool) -> List<Arrival> {
 }
 
 test "a long stream ends near Neyman's shares, even if each stratum comes after the last" {
-  sizes = sizes_after(200, three_strata(each(false, true))).sorted()
-  for at, share in [20, 60, 120] { expect (sizes[at] - share).abs() <= 1 }
+  sizes = sizes_after(200, three_strata([6, 8, 23], each(false, true))).sorted()
+  for at, share in [48, 60, 92] { expect (sizes[at] - share).abs() <= 1 }
+}
+
+// Neyman's shares would be 20, 60 and 120.
+test "a stratum with little spread keeps half its share by size, and the others divide the rest" {
+  sizes = sizes_after(200, three_strata([1, 5, 15], each(false, true))).sorted()
+  for at, share in [50, 50, 100] { expect (sizes[at] - share).abs() <= 1 }
+}
+
+test "exactly half its share by size is enough for a stratum to be left with" {
+  // Half of the flat stratum's share is 1 in the first stream, and 6 / 5 in the second.
+  expect sizes_after(4, stream_of("a0 a0 a0 b0 b9 b0")) == [1, 3]
+  expect sizes_after(4, stream_of("a0 a0 a0 b0 b9")) == [2, 2]
+}
+
+test "if none has a slot to spare, Neyman allocation chooses among those that have several" {
+  varied = "a0 a9 b0 b1 ".repeat(20)
+  expect sizes_after(6, stream_of("{varied} c0 d0")) == [2, 2, 1, 1]
+  expect sizes_after(6, stream_of("{varied} c0 d0 e0")) == [2, 1, 1, 1, 1]
+  expect sizes_after(6, stream_of("{"a0 a1 b0 b9 ".repeat(20)} c0 d0 e0")) == [1, 2, 1, 1, 1]
 }
 
 // A stretch of a stream, in which some strata take turns and their measurements swing by up to

@@ -1,42 +1,46 @@
-// Keeps track of which stratum would lose least by giving up a slot, so that finding it doesn't
+// Keeps track of which stratum it would cost least to give up a slot, so that finding it doesn't
 // take a pass over them all.
 
 import ./neyman { Loss }
 
-// Of two strata that would lose the same, the one that appeared later gives way.
-pub data Donor { position: Size, loss: Loss }
+// Whether a stratum would fall short of half its share by size, and then what it would lose. One
+// that can't give up a slot at all has no cost.
+pub type Cost = (Bool, Loss)
+
+// Of two strata with the same cost, the one that appeared later gives way.
+pub data Donor { position: Size, cost: Cost }
 
 // The strata form a binary tree, in which 2i + 1 and 2i + 2 are below i. `cheapest[i]` is the best
 // donor among i and all that's below it.
-pub type Ranking { pub readonly losses: List<Loss?>, cheapest: List<Donor?> }
-  claim @cheapest.size == @losses.size
-  claim every at in 0..@losses.size { @cheapest[at] == cheapest_from(@losses, @cheapest, at) }
+pub type Ranking { pub readonly costs: List<Cost?>, cheapest: List<Donor?> }
+  claim @cheapest.size == @costs.size
+  claim every at in 0..@costs.size { @cheapest[at] == cheapest_from(@costs, @cheapest, at) }
 
-pub fn Ranking.new() -> Ranking { Ranking { losses: [], cheapest: [] } }
+pub fn Ranking.new() -> Ranking { Ranking { costs: [], cheapest: [] } }
 
-// Adds a stratum that has no slot to spare.
+// Adds a stratum that has no cost.
 pub fn Ranking.push(edit self) {
-  claim @losses == old @losses + [none]
+  claim @costs == old @costs + [none]
 
-  @losses.push(none)
+  @costs.push(none)
   @cheapest.push(none)
 }
 
-pub fn Ranking.set(edit self, position: Size, loss: Loss?) {
-  require position < @losses.size
-  claim @losses.size == old @losses.size and @losses[position] == loss
-  claim every at in 0..@losses.size { at == position or @losses[at] == (old @losses)[at] }
+pub fn Ranking.set(edit self, position: Size, cost: Cost?) {
+  require position < @costs.size
+  claim @costs.size == old @costs.size and @costs[position] == cost
+  claim every at in 0..@costs.size { at == position or @costs[at] == (old @costs)[at] }
 
-  @losses[position] = loss
+  @costs[position] = cost
   var at = position
   loop {
-    invariant every other in 0..@losses.size {
-      other == at or @cheapest[other] == cheapest_from(@losses, @cheapest, other)
+    invariant every other in 0..@costs.size {
+      other == at or @cheapest[other] == cheapest_from(@costs, @cheapest, other)
     }
 
     decreases at
 
-    donor = cheapest_from(@losses, @cheapest, at)
+    donor = cheapest_from(@costs, @cheapest, at)
     if @cheapest[at] == donor { return }
     @cheapest[at] = donor
     if at == 0 { return }
@@ -44,30 +48,30 @@ pub fn Ranking.set(edit self, position: Size, loss: Loss?) {
   }
 }
 
-// Returns none only if no stratum has a slot to spare.
+// Returns none only if no stratum has a cost.
 pub fn Ranking.donor(self) -> Donor? {
   claim if result is some(donor) {
-    donor.position < @losses.size and @losses[donor.position] == donor.loss
+    donor.position < @costs.size and @costs[donor.position] == donor.cost
   }
 
-  claim every at in 0..@losses.size {
-    if @losses[at] is some(loss) {
-      result is some(donor) and gives_way(donor.loss, donor.position, loss, at)
+  claim every at in 0..@costs.size {
+    if @costs[at] is some(cost) {
+      result is some(donor) and gives_way(donor.cost, donor.position, cost, at)
     }
   }
 
-  proof if @losses.size > 0 { names_a_stratum(self, 0) }
-  prove every at in 0..@losses.size { is_no_dearer(@cheapest[0], @cheapest[at]) } by {
+  proof if @costs.size > 0 { names_a_stratum(self, 0) }
+  prove every at in 0..@costs.size { is_no_dearer(@cheapest[0], @cheapest[at]) } by {
     root_is_cheapest(self, at)
   }
 
   try @cheapest.first()
 }
 
-fn cheapest_from(losses: [Loss?], cheapest: [Donor?], at: Size) -> Donor? {
-  require at < losses.size, cheapest.size == losses.size
+fn cheapest_from(costs: [Cost?], cheapest: [Donor?], at: Size) -> Donor? {
+  require at < costs.size, cheapest.size == costs.size
 
-  var best = losses[at].map(loss => Donor { position: at, loss })
+  var best = costs[at].map(cost => Donor { position: at, cost })
   if 2 * at + 1 < cheapest.size { best = cheaper(best, cheapest[2 * at + 1]) }
   if 2 * at + 2 < cheapest.size { best = cheaper(best, cheapest[2 * at + 2]) }
   best
@@ -76,33 +80,33 @@ fn cheapest_from(losses: [Loss?], cheapest: [Donor?], at: Size) -> Donor? {
 fn cheaper(first: Donor?, second: Donor?) -> Donor? {
   a = first else return second
   b = second else return first
-  if (a.loss, b.position) < (b.loss, a.position) { a } else { b }
+  if (a.cost, b.position) < (b.cost, a.position) { a } else { b }
 }
 
 // Whether the stratum at `position` should give up a slot no later than the one at `other`.
-pub spec fn gives_way(loss: Loss, position: Int, other_loss: Loss, other: Int) -> Bool {
-  loss < other_loss or (loss == other_loss and position >= other)
+pub spec fn gives_way(cost: Cost, position: Int, other_cost: Cost, other: Int) -> Bool {
+  cost < other_cost or (cost == other_cost and position >= other)
 }
 
 spec fn is_no_dearer(first: Donor?, second: Donor?) -> Bool {
   b = second else return true
-  first is some(a) and gives_way(a.loss, a.position, b.loss, b.position)
+  first is some(a) and gives_way(a.cost, a.position, b.cost, b.position)
 }
 
 proof fn names_a_stratum(ranking: Ranking, at: Size) {
-  require at < ranking.losses.size
+  require at < ranking.costs.size
   claim if ranking.cheapest[at] is some(donor) {
-    donor.position < ranking.losses.size and ranking.losses[donor.position] == donor.loss
+    donor.position < ranking.costs.size and ranking.costs[donor.position] == donor.cost
   }
 
-  decreases ranking.losses.size - at
+  decreases ranking.costs.size - at
 
-  if 2 * at + 1 < ranking.losses.size { names_a_stratum(ranking, 2 * at + 1) }
-  if 2 * at + 2 < ranking.losses.size { names_a_stratum(ranking, 2 * at + 2) }
+  if 2 * at + 1 < ranking.costs.size { names_a_stratum(ranking, 2 * at + 1) }
+  if 2 * at + 2 < ranking.costs.size { names_a_stratum(ranking, 2 * at + 2) }
 }
 
 proof fn root_is_cheapest(ranking: Ranking, at: Size) {
-  require at < ranking.losses.size
+  require at < ranking.costs.size
   claim is_no_dearer(ranking.cheapest[0], ranking.cheapest[at])
   decreases at
 

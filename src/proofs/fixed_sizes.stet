@@ -33,8 +33,8 @@ pub fn fill_twice(
     }
 
     prove every at in 0..first.strata.size {
-      first.loss_at(at, wanted(first_before, position, at).size)
-        == second.loss_at(at, wanted(second_before, position, at).size)
+      first.cost_at(at, wanted(first_before, position, at).size)
+        == second.cost_at(at, wanted(second_before, position, at).size)
     }
 
     prove every at in 0..first.strata.size {
