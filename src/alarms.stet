@@ -54,6 +54,7 @@ pub fn Alarms.due(self, now: Size) -> Size? {
   if @soonest.is_empty() or @soonest[0] > now { return none }
   var at: Size = 0
   while @times[at] > now {
+    // An alarm that's due is always here or below.
     invariant at < @times.size and @soonest[at] <= now
     decreases @times.size - at
 

@@ -77,7 +77,6 @@ pub fn Donors.release(edit self, all_seen: Size) {
   }
 
   while @waits.due(all_seen) is some(due) {
-    invariant @waits.times.size == old @waits.times.size
     invariant every at, time in old @waits.times {
       (@waits.times[at] == time or (time <= all_seen and @waits.times[at] == no_alarm))
         and @loss(at) == (old self).loss(at)

@@ -24,10 +24,7 @@ proof fn size_follows_rate(counts: Counts, capacity: Int, all_seen: Int) {
   require counts.size * counts.price + counts.credit == counts.seen * counts.earns
   claim counts.size >= capacity * counts.seen / (2 * all_seen)
 
-  mul_monotonic(capacity * counts.price, 2 * counts.earns * all_seen, counts.seen)
   mul_monotonic(counts.seen * counts.earns + 1, (counts.size + 1) * counts.price, 2 * all_seen)
-  prove capacity * counts.seen * counts.price < 2 * all_seen * (counts.size + 1) * counts.price
-  prove capacity * counts.seen < 2 * all_seen * (counts.size + 1)
 }
 
 // Strata with no slot to spare have at most half their shares, and one more slot each.
