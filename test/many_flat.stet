@@ -1,0 +1,32 @@
+// Samples 100,000 strata, most of which have no spread, and checks that none is starved. If finding
+// a slot to spare took a pass over the strata, this would take minutes instead of seconds.
+
+import stratify { Plan, Sampler }
+
+data Reading { sensor: Int, heat: Int }
+
+const sensors = 100_000
+const rounds = 20
+
+fn count_starved(capacity: Size) -> Int {
+  var sampler =
+    Sampler<Reading>.new(Plan { by: [:value("sensor")], spread_of: "heat", capacity, seed: 1 })
+  for round in 0..rounds {
+    for sensor in 0..sensors {
+      sampler.add(Reading { sensor, heat: if sensor % 10 == 0 { round % 2 } else { 0 } })
+    }
+  }
+
+  least = max(capacity / sensors / 2, 1)
+  starved = sampler.strata().count(stratum => stratum.records.size < least)
+  Console.print("{capacity} slots: {starved} strata have fewer than {least}")
+  starved
+}
+
+fn main() -> u8 {
+  if [Size(120_000), 200_000, 800_000].sum(capacity => count_starved(capacity)) == 0 {
+    0
+  } else {
+    1
+  }
+}
