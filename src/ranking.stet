@@ -1,4 +1,4 @@
-// Keeps track of which stratum it would cost least to give up a slot, so that finding it doesn't
+// Keeps track of which stratum could give up a slot at the least cost, so that finding it doesn't
 // take a pass over them all.
 
 import ./neyman { Loss }

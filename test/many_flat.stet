@@ -8,7 +8,7 @@ data Reading { sensor: Int, heat: Int }
 const sensors = 100_000
 const rounds = 20
 
-fn count_starved(capacity: Size) -> Int {
+fn is_shared_fairly(capacity: Size) -> Bool {
   var sampler =
     Sampler<Reading>.new(Plan { by: [:value("sensor")], spread_of: "heat", capacity, seed: 1 })
   for round in 0..rounds {
@@ -20,13 +20,9 @@ fn count_starved(capacity: Size) -> Int {
   least = max(capacity / sensors / 2, 1)
   starved = sampler.strata().count(stratum => stratum.records.size < least)
   Console.print("{capacity} slots: {starved} strata have fewer than {least}")
-  starved
+  starved == 0 and sampler.sample().size == capacity
 }
 
 fn main() -> u8 {
-  if [Size(120_000), 200_000, 800_000].sum(capacity => count_starved(capacity)) == 0 {
-    0
-  } else {
-    1
-  }
+  if [Size(120_000), 200_000, 800_000].all(capacity => is_shared_fairly(capacity)) { 0 } else { 1 }
 }
