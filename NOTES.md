@@ -1,17 +1,20 @@
 # Notes
 
 ## Open questions about the spec
-None.
+- Does the promise of half a share (rule 7) count only the slots that key items leave, when it asks for "at most half as many strata as slots"? It's taken to, since it can't be kept otherwise. With 20 slots, 12 key items and 8 other strata, rules 3 and 9 leave each of those one slot, however large it is.
 
 ## Rules that must always hold
-1. Within a stratum, every record seen has the same chance of being in the sample, however often slots have moved.
+1. Within a stratum, every record seen has the same chance of being in the sample, however often slots have moved. That goes for the key items' stratum too.
 2. The reservoirs' sizes add up to the capacity, and no slot is empty once that many records have been seen.
 3. While there are no more strata than slots, every stratum has at least one record in the sample.
 4. Every record seen is counted in exactly one stratum, and can only be sampled there.
 5. A stratum's weights add up to the number of records seen in it.
-6. A slot is always taken from the stratum where Neyman allocation values it least, among those with one to spare (as README.md defines that), or if none has, among those with more than one.
-7. Once the slots are full, and while there are at most half as many strata as slots, every stratum's sample has at least half its share by size, rounded down, after every record.
+6. A slot is always taken from the stratum where Neyman allocation values it least, among those with one to spare (as README.md defines that), or if none has, among those with more than one. The key items aren't among either: they give up a slot only when one is needed and no other stratum has more than one.
+7. Once the slots are full, and while there are at most half as many strata as slots, every stratum's sample has at least half its share by size, rounded down, after every record. Key items are left out of this and of rule 6's shares: their stratum isn't counted, and their number comes off the capacity and off all the records seen.
 8. No band is cut from a limit of a 32-bit type that the caller didn't declare, apart from a u32's 0.
+9. While the key items and the other strata together number no more than the capacity, every key item is in the sample, with weight 1. Beyond that, the whole sample is refused.
+10. A value is always in the band that its edges give it, unless its record is a key item.
+11. A plan with neither edges nor key items gives the same sample for the same seed as it did before there were any.
 
 ## Other rules
 - A reservoir's size is its slots, full or empty. Every record is kept until the slots run out, and the empty ones are counted with the first stratum until another needs them.
@@ -19,14 +22,19 @@ None.
 - With more strata than slots, the first to appear keep them. A later one is still counted, but it has no sample.
 - A stratum's spread is the standard deviation of all its records, sampled or not, with n as the divisor.
 - A record whose measured field is none, infinite or NaN is counted and sampled like any other, but adds nothing to the spread.
-- In deciding who has a slot to spare, a share by size counts the record that's being added. Half of it isn't rounded, and exactly half is enough.
+- In deciding who has a slot to spare, a share by size counts the record that's being added, or leaves it out if it's a key item. Half of it isn't rounded, and exactly half is enough.
 - A stratum with no spread gives up the slots that it can spare before any that has a spread. Among themselves, such strata give them up so as to stay in proportion to their sizes.
 - If two strata would lose the same by giving up a slot, the one that appeared later does.
-- A value on the edge between two bands is in the upper one. A float's edges are worked out in decimal, to 18 digits of the range's larger end, and rounded to the field's own type.
+- A value on the edge between two bands is in the upper one. The edges of a float's equal bands are worked out in decimal, to 18 digits of the range's larger end, and rounded to the field's own type.
 - An integer's or a Decimal's range with fewer values than bands gets a band for each value.
-- If several `where`s bound a field, the narrowest range counts. An integer type of 8 or 16 bits is a range by itself. A wider one's limits don't narrow a declared range, apart from the 0 of u32, u64 and Size. A bound beyond 2^64 either way isn't read for an integer or a Decimal.
+- If several `where`s bound a field, the narrowest range counts. An integer type of 8 or 16 bits is a range by itself. A wider one's limits don't narrow a declared range, apart from the 0 of u32, u64 and Size. A declared bound beyond 2^64 either way isn't read for an integer or a Decimal.
 - If a condition that isn't a plain range mentions a field, its integer type's limits don't count, apart from an unsigned type's 0. Bands are then refused unless the ends are declared.
 - A Duration or a Moment can't be chosen or measured, even with a declared range.
 - A variant is grouped by its case alone, whatever the case holds.
 - Only a record's own fields can be chosen, and not those of a record inside it.
-- A plan with nothing in `by` has one stratum, for all records.
+- A plan with nothing in `by` has one stratum, for all records that aren't key items.
+- An edge or a limit that's too large for a float field's type would round to infinity, so it's refused as not finite. So is any whose exponent doesn't fit in an Int.
+- Zeros at the end don't make an edge or a limit too fine, so 10.0 will do for an integer. A float's -0 and 0 are the same edge.
+- A band's name gives an edge as the field would print it. One that's beyond every integer type is given as the plan wrote it.
+- Infinity is at or above any high limit, and minus infinity is at or below any low one.
+- The key items' stratum takes its place among the others when its first record comes. If it's the first, the empty slots are counted with it.
