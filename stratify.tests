@@ -271,3 +271,15 @@ test "a new stratum gets its slot even if no other has one to spare" {
   expect paid(payments, 4).map(stratum => (stratum.seen, stratum.slots))
     == [(100, 1), (1, 1), (1, 1), (1, 1), (1, 0)]
 }
+
+// These are the records that were sampled before a plan could have edges or key items.
+test "a seed gives the sample that it always has" {
+  (capacity, seed, ids) = each(
+    (12, 1, "41 47 16 132 103 81 111 94 138 84 99 85"),
+    (12, 2027, "10 15 17 146 103 56 70 81 92 113 98 95"),
+    (5, 1, "44 54 86 113 75"),
+  )
+
+  sample = sampler_of(shifting_stream(), capacity, seed).sample()
+  expect sample.map(entry => "{entry.record.id}").join(" ") == ids
+}
