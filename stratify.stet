@@ -11,8 +11,9 @@ import ./src/grouping { Grouping }
 import ./src/neyman { Spread }
 import ./src/pool { Pool }
 
-// How a field divides the records: `:value("region")` makes a group for each value, and
-// `:bands("amount", 4)` cuts the range that the field's type declares into four equal bands.
+// How a field divides the records: `:value("region")` makes a group for each value,
+// `:bands("amount", 4)` cuts the range that the field's type declares into four equal bands, and
+// `:edges("amount", ["100", "499.99"])` cuts any number into three bands at those edges.
 pub type By = grouping.By
 
 // Where a record falls on one field: `:value(text)`, `:band(n)` counting from 0, or `:missing`.

@@ -283,3 +283,18 @@ test "a seed gives the sample that it always has" {
   sample = sampler_of(shifting_stream(), capacity, seed).sample()
   expect sample.map(entry => "{entry.record.id}").join(" ") == ids
 }
+
+type Usd = Decimal(2)
+
+data Invoice { amount: Usd }
+
+test "an amount is cut at listed edges, and a band is reported once it has a record" {
+  by: List<By> = [:edges("amount", ["100", "500", "2000"])]
+  var sampler = Sampler<Invoice>.new(Plan { by, spread_of: "amount", capacity: 10, seed: 1 })
+  for amount in [Usd(-5), 99.99, 100, 499.99, 1_000_000] { sampler.add(Invoice { amount }) }
+  expect sampler.strata().map(stratum => (stratum.name, stratum.labels, stratum.seen)) == [
+    ("amount < 100.00", [:band(0)], 2),
+    ("100.00 <= amount < 500.00", [:band(1)], 2),
+    ("2000.00 <= amount", [:band(3)], 1),
+  ]
+}

@@ -1,21 +1,29 @@
 // Says which stratum a record belongs to, and what it adds to that stratum's spread.
 
 import ./bands { BandCount, ExactBands, FloatBands, decimal_text }
+import ./edges { Edges }
 import ./fields { Field, Readable }
+import ./points { Edge, Misfit, Point, exact_edge, float_edge }
 
-// How one field divides the records: by each value that it takes, or into bands of equal width.
-pub type By = value(Text) | bands(Text, BandCount)
+// How one field divides the records: by each value that it takes, into bands of equal width, or
+// into bands between listed edges.
+pub type By = value(Text) | bands(Text, BandCount) | edges(Text, List<Text>)
 
-// Where a record falls on one field. Bands count from 0, and `missing` is for a field that's none.
+// Where a record falls on one field. Bands count from 0, and `missing` is for a field that's none
+// or NaN.
 pub type Label = missing | value(Text) | band(Int)
 
-// Each case holds the field's name.
+// Each case holds the field's name, and then the plan's number if one is at fault.
 pub type FieldError =
   | no_such_field(Text)
   | unsupported(Text)
   | not_a_number(Text)
   | no_range(Text)
   | needs_bands(Text)
+  | no_edges(Text)
+  | edges_out_of_order(Text)
+  | not_finite(Text, Text)
+  | too_fine(Text, Text)
 
 FieldError is Shown {
   fn text(self) -> Text {
@@ -27,11 +35,15 @@ FieldError is Shown {
         "{name} has no range to cut into bands: declare both ends in a condition that says nothing "
           + "else, as in `where 0 <= it <= 100, it != 13`"
       :needs_bands(name) => "{name} is a float, so it has to be cut into bands"
+      :no_edges(name) => "{name} has no edges to be cut at"
+      :edges_out_of_order(name) => "the edges of {name} don't strictly rise, after any rounding"
+      :not_finite(name, number) => "\"{number}\" isn't a finite number for {name}"
+      :too_fine(name, number) => "{number} is finer than {name} can hold"
     }
   }
 }
 
-type Cut = each_value(Size) | exact(ExactBands) | float(FloatBands)
+type Cut = each_value(Size) | exact(ExactBands) | float(FloatBands) | listed(Edges)
 data Basis { name: Text, position: Size, cut: Cut }
 data Measure { position: Size, unit: F64 }
 
@@ -43,6 +55,7 @@ pub fn Grouping.new<R: Readable>(by: [By], spread_of: Str?) -> Grouping<R> fails
     bases.push(match choice {
       :value(name) => basis_of_values(name, chosen<R>(name))
       :bands(name, count) => basis_of_bands(name, chosen<R>(name), count)
+      :edges(name, numbers) => basis_of_edges(name, chosen<R>(name), numbers)
     })
   }
 
@@ -82,6 +95,28 @@ fn basis_of_bands(name: Str, field: Field, count: BandCount) -> Basis fails Fiel
   Basis { name, position: field.position, cut }
 }
 
+fn basis_of_edges(name: Str, field: Field, numbers: [Text]) -> Basis fails FieldError {
+  if numbers.is_empty() { fail :no_edges(name) }
+  edges = Edges.of(numbers.map(number => edge_of(name, field, number)))
+    else fail :edges_out_of_order(name)
+  Basis { name, position: field.position, cut: :listed(edges) }
+}
+
+fn edge_of(name: Str, field: Field, number: Str) -> Edge fails FieldError {
+  match field.kind {
+    :exact(range) => exact_edge(number, range.places) catch e { fail refusal(name, number, e) }
+    :float(range) => float_edge(number, range.precision) catch e { fail refusal(name, number, e) }
+    :category | :unsupported => fail :not_a_number(name)
+  }
+}
+
+fn refusal(name: Str, number: Str, misfit: Misfit) -> FieldError {
+  match misfit {
+    :not_finite => :not_finite(name, number)
+    :too_fine => :too_fine(name, number)
+  }
+}
+
 fn measure_of(name: Str, field: Field) -> Measure fails FieldError {
   match field.kind {
     :exact(range) => Measure { position: field.position, unit: 10.0.powi(range.places) }
@@ -100,6 +135,11 @@ pub fn Grouping.labels<R: Readable>(self, record: R) -> List<Label> {
     // digits, a valid value may lie just beyond it.
     (:exact(bands), :exact(units)) => :band(bands.band_of(units.clamp(bands.low, bands.high)))
     (:float(bands), :float(value)) => :band(bands.band_of(value))
+    (:listed(edges), value) => if Point.of(value) is some(point) {
+      :band(edges.band_of(point))
+    } else {
+      :missing
+    }
     else => panic("a field's value is of the kind that its type gave")
   })
 }
@@ -128,6 +168,7 @@ fn Basis.describe(self, label: Label) -> Text {
     (_, :value(text)) => "{@name} = {text}"
     (:exact(bands), :band(band)) => bands.describe(@name, band)
     (:float(bands), :band(band)) => bands.describe(@name, band)
+    (:listed(edges), :band(band)) => edges.describe(@name, band)
     (:each_value(_), :band(_)) => panic("only a field that's cut into bands has a band's label")
   }
 }

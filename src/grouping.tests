@@ -60,6 +60,10 @@ test "a refusal's message names the field" {
     :not_a_number(name),
     :no_range(name),
     :needs_bands(name),
+    :no_edges(name),
+    :edges_out_of_order(name),
+    :not_finite(name, "inf"),
+    :too_fine(name, "0.5"),
   )
 
   expect "{error}".contains(name)
@@ -335,4 +339,96 @@ data Ends { a: i32 = 1, b: i32 = 1, c: SignedFrom = 1, d: u32 = 1, e: UnsignedFr
 
 test "a record's own condition has to leave no end of a 32-bit field undeclared" {
   expect fields_cut(Ends {}, "a b c d e") == ["c", "e"]
+}
+
+type Count = Int where 0 <= it <= 999
+
+data Claim {
+  id: Int = 0,
+  wide: i128 = 0,
+  count: Count = 0,
+  amount: Usd = 0,
+  risk: F32? = none,
+  score: F64 = 0.0,
+  note: Text = "",
+}
+
+fn cut_at(record: Claim, field: Str, edges: [Text]) -> (Label, Text) {
+  grouping = Grouping<Claim>.new([:edges(field, edges)], none)
+  labels = grouping.labels(record)
+  (labels[0], grouping.describe(labels))
+}
+
+test "an integer's edge is exact, even where a float would round it" {
+  edge = 9_007_199_254_740_993
+  expect cut_at(Claim { id: edge }, "id", ["{edge}"]) == (:band(1), "9007199254740993 <= id")
+  expect cut_at(Claim { id: edge - 1 }, "id", ["{edge}"]) == (:band(0), "id < 9007199254740993")
+}
+
+test "a float's infinities are in the outer bands, and NaN is with the missing values" {
+  (risk, band): (F32?, (Label, Text)) = each(
+    (0.7, (:band(1), "0.7 <= risk")),
+    (F32.infinity(), (:band(1), "0.7 <= risk")),
+    (F32(0.7).nextafter(0.0), (:band(0), "risk < 0.7")),
+    (-F32.infinity(), (:band(0), "risk < 0.7")),
+    (F32.nan(), (:missing, "risk is missing")),
+    (none, (:missing, "risk is missing")),
+  )
+
+  expect cut_at(Claim { risk }, "risk", ["0.7"]) == band
+}
+
+test "an edge may lie outside the field's declared range, or outside its type" {
+  expect cut_at(Claim { count: 999 }, "count", ["5000"]) == (:band(0), "count < 5000")
+  wide = each(i128.min_value(), i128.max_value())
+  expect cut_at(Claim { wide }, "wide", ["-2e50", "-1e50", "1e50"])
+    == (:band(2), "-1e50 <= wide < 1e50")
+}
+
+test "edges that can't serve are refused, with the field's name and what's wrong" {
+  (field, edges, error): (Text, List<Text>, FieldError) = each(
+    ("colour", ["1"], :no_such_field("colour")),
+    ("note", ["1"], :not_a_number("note")),
+    ("amount", [], :no_edges("amount")),
+    ("amount", ["500", "100"], :edges_out_of_order("amount")),
+    ("amount", ["100", "100"], :edges_out_of_order("amount")),
+    ("amount", ["1", "100", "100.00"], :edges_out_of_order("amount")),
+    ("risk", ["16777216", "16777217"], :edges_out_of_order("risk")),
+    ("score", ["-0", "0"], :edges_out_of_order("score")),
+    ("id", ["1", "10.5"], :too_fine("id", "10.5")),
+    ("amount", ["0.005"], :too_fine("amount", "0.005")),
+    ("amount", ["ten"], :not_finite("amount", "ten")),
+    ("score", ["{F64.nan()}"], :not_finite("score", "{F64.nan()}")),
+    ("score", ["{F64.infinity()}"], :not_finite("score", "{F64.infinity()}")),
+    ("risk", ["1e39"], :not_finite("risk", "1e39")),
+  )
+
+  _ = cut_at(Claim {}, field, edges) catch refused {
+    expect refused == error
+    return
+  }
+
+  panic("the plan was accepted")
+}
+
+test "a Decimal's band is the number of edges at or below it" (cents: List<Int>, other: Int) {
+  edges = Set.of(cents + [0]).keys().sorted().map(units => Usd.units(units))
+  for amount in edges + [Usd.units(other)] {
+    expect cut_at(Claim { amount }, "amount", edges.map(edge => "{edge}")).0
+      == :band(edges.count(edge => edge <= amount))
+  }
+}
+
+test "a float's band is the number of edges at or below it" (numbers: List<F64>, other: F64) {
+  var edges = (numbers + [0.0]).filter(number => number.is_finite()).sorted_by(number => number)
+  edges.dedup()
+  for score in edges.flat_map(edge => [edge, edge.nextafter(-F64.infinity())]) + [other, -0.0] {
+    expect cut_at(Claim { score }, "score", edges.map(edge => "{edge}")).0
+      == if score.is_nan() { Label.missing } else { :band(edges.count(edge => edge <= score)) }
+  }
+}
+
+test "listed edges go beside a plan's other choices" {
+  expect stratum(Row {}, [:value("site"), :edges("amount", ["99.5"]), :bands("heat", 5)])
+    == "site = pier, 99.50 <= amount, 20 <= heat < 40"
 }
