@@ -1,30 +1,35 @@
-// With few times to choose from, ties are common.
-type Time = Size where it <= 3
-type Step = push | set(u8, Time) | clear(u8)
+// With few loads to choose from, ties are common.
+type Few = Size where it <= 4
+type Step = push | set(u8, Few, Few) | clear(u8)
 
-test "the alarms that ring are those that a search finds" (steps: List<Step>, now: Time) {
-  var alarms = Alarms.new(), times = List<i128>()
+test "the alarms that ring are those that a search finds" (steps: List<Step>, now: (Few, Few)) {
+  var alarms = Alarms.new(), levels = List<FiniteLoad?>()
   for step in List.filled(each(0, 1, 12), Step.push) + steps {
-    if step is :push or times.is_empty() {
+    if step is :push or levels.is_empty() {
       alarms.push()
-      times.push(no_alarm)
+      levels.push(none)
     }
 
-    (pick, time) = match step {
+    (pick, level): (u8, FiniteLoad?) = match step {
       :push => continue
-      :set(pick, time) => (pick, i128(time))
-      :clear(pick) => (pick, no_alarm)
+      :set(pick, records, slots) => (pick, Load { records, slots: slots + 1 })
+      :clear(pick) => (pick, none)
     }
 
-    times[Int(pick) % times.size] = time
-    alarms.set(Int(pick) % times.size, time)
+    levels[Int(pick) % levels.size] = level
+    alarms.set(Int(pick) % levels.size, level)
   }
 
-  while alarms.due(now) is some(at) {
-    expect times[at] <= now
-    times[at] = no_alarm
-    alarms.set(at, no_alarm)
+  load = Load { records: now.0, slots: now.1 - 1 }
+  while alarms.due(load) is some(at) {
+    expect levels[at] is some(level) and has_reached(load, level)
+    levels[at] = none
+    alarms.set(at, none)
   }
 
-  expect times.all(time => time > now)
+  expect not levels.any(alarm => alarm is some(level) and has_reached(load, level))
+}
+
+fn has_reached(load: Load, level: Load) -> Bool {
+  load.slots <= 0 or F64(load.records) / F64(load.slots) >= F64(level.records) / F64(level.slots)
 }

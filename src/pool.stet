@@ -8,6 +8,7 @@ part proofs/fixed_sizes, proofs/half_share
 import random
 import ./dice { Dice }
 import ./donors { Donors, falls_short, wait_holds, wait_to_spare }
+import ./load { FiniteLoad, Load }
 import ./neyman { Loss, Spread, loss_of_slot }
 import ./ranking { Cost, gives_way }
 import ./reservoir { Counts, Reservoir }
@@ -20,9 +21,7 @@ pub fn Stratum.seen(self) -> Size { @reservoir.seen }
 pub fn Stratum.size(self) -> Size { @reservoir.size() }
 fn Stratum.loss(self) -> Loss? { loss_of_slot(@seen(), @spread.deviation, @size()) }
 
-fn Stratum.wait(self, capacity: Capacity, all_seen: Size) -> i128 {
-  wait_to_spare(@seen(), @size(), capacity, all_seen)
-}
+fn Stratum.wait(self, load: Load) -> FiniteLoad? { wait_to_spare(@seen(), @size(), load) }
 
 // A stratum is known by its position, which is the order in which it appeared.
 pub type Pool<T: Owned> {
@@ -37,7 +36,8 @@ pub type Pool<T: Owned> {
   claim if @seen <= @capacity {
     every stratum in @strata { stratum.size() == stratum.seen() }
   }
-  claim @strata.size <= @seen and is_ranked(@strata, @donors, @capacity, @seen)
+  claim @strata.size <= @seen
+    and is_ranked(@strata, @donors, Load { records: @seen, slots: @capacity })
   claim if 2 * @strata.size <= @capacity {
     every stratum in @strata { has_half_rate(stratum.reservoir.counts(), @capacity, @seen) }
   }
@@ -96,69 +96,54 @@ pub fn Pool.add(edit self, position: Size, take record: T, measurement: F64?, ed
   }
 
   @seen += 1
-  @donors.release(@seen)
-  prove every at, stratum in @strata {
-    @donors.waits.times[at] == stratum.wait(@capacity, @seen)
-  } by {
-    wait_holds(stratum.seen(), stratum.size(), @capacity, old @seen, @seen)
+  load = Load { records: @seen, slots: @capacity }
+  @donors.release(load)
+  prove every at, stratum in @strata { @donors.waits.levels[at] == stratum.wait(load) } by {
+    wait_holds(stratum.seen(), stratum.size(), Load { ..load, records: old @seen }, load)
   }
 
   size_before = @strata[position].size()
   @strata[position].spread = @strata[position].spread.including(measurement)
   @strata[position].reservoir.offer(record, edit dice)
-  @donors.set(position, @strata[position].loss(), @strata[position].wait(@capacity, @seen))
+  @donors.set(position, @strata[position].loss(), @strata[position].wait(load))
   if @seen <= @capacity or @strata[position].size() == size_before { return }
 
   // Once there's a stratum for every slot, a newcomer could only get one by emptying another.
-  donor = if position >= @capacity {
-    position
-  } else {
-    cheapest_donor(@strata, @donors, @capacity, @seen)
-  }
+  donor = if position >= @capacity { position } else { cheapest_donor(@strata, @donors, load) }
 
   @strata[donor].reservoir.evict(edit dice)
-  @donors.set(donor, @strata[donor].loss(), @strata[donor].wait(@capacity, @seen))
+  @donors.set(donor, @strata[donor].loss(), @strata[donor].wait(load))
 }
 
-fn cheapest_donor<T: Owned>(
-  strata: [Stratum<T>],
-  donors: Donors,
-  capacity: Capacity,
-  seen: Size,
-) -> Size {
-  proved require is_ranked(strata, donors, capacity, seen)
-  proved require strata.sum(stratum => stratum.seen()) == seen
-  proved require strata.sum(stratum => stratum.size()) > capacity
+fn cheapest_donor<T: Owned>(strata: [Stratum<T>], donors: Donors, load: Load) -> Size {
+  proved require is_ranked(strata, donors, load)
+  proved require strata.sum(stratum => stratum.seen()) == load.records
+  proved require strata.sum(stratum => stratum.size()) > load.slots
   proved require any stratum in strata { stratum.size() >= 2 }
   claim result < strata.size and strata[result].size() >= 2
-  claim 2 * strata.size > capacity
-    or not falls_short(strata[result].seen(), strata[result].size(), capacity, seen)
+  claim 2 * strata.size > load.slots
+    or not falls_short(strata[result].seen(), strata[result].size(), load)
   claim every at, stratum in strata {
-    if stratum.cost(capacity, seen) is some(cost) {
-      strata[result].cost(capacity, seen) is some(least) and gives_way(least, result, cost, at)
+    if stratum.cost(load) is some(cost) {
+      strata[result].cost(load) is some(least) and gives_way(least, result, cost, at)
     }
   }
 
   donor = donors.cheapest() else panic("with more records than strata, one has several slots")
-  proof if falls_short(strata[donor].seen(), strata[donor].size(), capacity, seen) {
-    few_slots_if_none_spare(strata, capacity, seen)
+  proof if falls_short(strata[donor].seen(), strata[donor].size(), load) {
+    few_slots_if_none_spare(strata, load)
   }
 
   donor
 }
 
-spec fn Stratum.cost(self, capacity: Int, all_seen: Int) -> Cost? {
-  (falls_short(@seen(), @size(), capacity, all_seen), try @loss())
+spec fn Stratum.cost(self, load: Load) -> Cost? {
+  (falls_short(@seen(), @size(), load), try @loss())
 }
 
-spec fn is_ranked<T: Owned>(
-  strata: [Stratum<T>],
-  donors: Donors,
-  capacity: Capacity,
-  seen: Size,
-) -> Bool {
-  donors.waits.times.size == strata.size and every at, stratum in strata {
-    donors.loss(at) == stratum.loss() and donors.waits.times[at] == stratum.wait(capacity, seen)
+spec fn is_ranked<T: Owned>(strata: [Stratum<T>], donors: Donors, load: Load) -> Bool {
+  donors.waits.levels.size == strata.size and every at, stratum in strata {
+    donors.loss(at) == stratum.loss() and donors.waits.levels[at] == stratum.wait(load)
   }
 }
 
@@ -198,5 +183,5 @@ spec fn Pool.is_donor(self, before: [Stratum<T>], position: Int, at: Int) -> Boo
 spec fn Pool.cost_at(self, at: Int, slots: Int) -> Cost? {
   stratum = try @strata.get(at)
   loss = try loss_of_slot(stratum.seen(), stratum.spread.deviation, try Size.of(slots))
-  (falls_short(stratum.seen(), slots, @capacity, @seen), loss)
+  (falls_short(stratum.seen(), slots, Load { records: @seen, slots: @capacity }), loss)
 }

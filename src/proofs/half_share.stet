@@ -28,18 +28,16 @@ proof fn size_follows_rate(counts: Counts, capacity: Int, all_seen: Int) {
 }
 
 // Strata with no slot to spare have at most half their shares, and one more slot each.
-proof fn few_slots_if_none_spare<T: Owned>(strata: [Stratum<T>], capacity: Int, all_seen: Int) {
-  require capacity >= 0, all_seen >= 0
+proof fn few_slots_if_none_spare<T: Owned>(strata: [Stratum<T>], load: Load) {
+  require load.slots >= 0
   require every stratum in strata {
-    stratum.size() <= 1 or falls_short(stratum.seen(), stratum.size(), capacity, all_seen)
+    stratum.size() <= 1 or falls_short(stratum.seen(), stratum.size(), load)
   }
 
-  claim 2 * (strata.sum(stratum => stratum.size()) - strata.size) * all_seen
-    <= capacity * strata.sum(stratum => stratum.seen())
+  claim 2 * (strata.sum(stratum => stratum.size()) - strata.size) * load.records
+    <= load.slots * strata.sum(stratum => stratum.seen())
 
   decreases strata.size
 
-  if strata.size > 0 {
-    few_slots_if_none_spare(strata[..strata.size - 1], capacity, all_seen)
-  }
+  if strata.size > 0 { few_slots_if_none_spare(strata[..strata.size - 1], load) }
 }
