@@ -158,7 +158,7 @@ pub fn Sampler.add<R: Owned + Readable>(edit self, take record: R) {
   measurement = @grouping.measurement(record)
   position = @names.position(labels) else @names.size
   if position == @names.size { @names[labels] = @grouping.describe(labels) }
-  @pool.add(position, record, measurement, edit @rng)
+  @pool.add(position, false, record, measurement, edit @rng)
 }
 
 // Returns each stratum with its sample so far, in the order that they appeared. It can be called at

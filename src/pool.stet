@@ -1,7 +1,8 @@
 // The reservoirs of all the strata, which share a fixed number of slots.
 //
 // A reservoir grows when its stratum first appears, and whenever it can fairly hold another record.
-// If that takes the pool over its capacity, donors.stet says who gives up a slot.
+// If that takes the pool over its capacity, donors.stet says who gives up a slot. The key items
+// aren't ranked there, and only give one up if no other stratum can.
 
 part proofs/fixed_sizes, proofs/half_share
 
@@ -15,19 +16,27 @@ import ./reservoir { Counts, Reservoir }
 
 pub type Capacity = Int where it >= 1
 
-pub data Stratum<T: Owned> { reservoir: Reservoir<T>, spread: Spread }
+pub data Stratum<T: Owned> { reservoir: Reservoir<T>, spread: Spread, is_key: Bool }
 
 pub fn Stratum.seen(self) -> Size { @reservoir.seen }
 pub fn Stratum.size(self) -> Size { @reservoir.size() }
-fn Stratum.loss(self) -> Loss? { loss_of_slot(@seen(), @spread.deviation, @size()) }
 
-fn Stratum.wait(self, load: Load) -> FiniteLoad? { wait_to_spare(@seen(), @size(), load) }
+fn Stratum.loss(self) -> Loss? {
+  if @is_key { none } else { loss_of_slot(@seen(), @spread.deviation, @size()) }
+}
+
+fn Stratum.wait(self, load: Load) -> FiniteLoad? {
+  if @is_key { none } else { wait_to_spare(@seen(), @size(), load) }
+}
 
 // A stratum is known by its position, which is the order in which it appeared.
 pub type Pool<T: Owned> {
   pub readonly capacity: Capacity,
   pub readonly seen: Size,
   pub readonly strata: List<Stratum<T>>,
+  // The position of the key items' stratum, once there is one.
+  pub readonly key: Size?,
+  pub readonly key_items: Size,
   donors: Donors,
 }
   claim @strata.sum(stratum => stratum.seen()) == @seen
@@ -36,24 +45,57 @@ pub type Pool<T: Owned> {
   claim if @seen <= @capacity {
     every stratum in @strata { stratum.size() == stratum.seen() }
   }
-  claim @strata.size <= @seen
-    and is_ranked(@strata, @donors, Load { records: @seen, slots: @capacity })
-  claim if 2 * @strata.size <= @capacity {
-    every stratum in @strata { has_half_rate(stratum.reservoir.counts(), @capacity, @seen) }
+  claim every at, stratum in @strata { stratum.is_key == (@key == at) }
+  claim if @key is some(at) {
+    at < @strata.size and @key_items == @strata[at].seen() and @key_items >= 1
+  } else {
+    @key_items == 0
   }
+  claim @strata.size <= @seen
+    and @key_items <= @seen
+    and is_ranked(@strata, @donors, shared_load(@capacity, @seen, @key_items))
+  claim if 2 * other_strata(@strata.size, @key) <= @capacity - @key_items {
+    every stratum in @strata {
+      stratum.is_key
+        or has_half_rate(stratum.reservoir.counts(), @capacity - @key_items, @seen - @key_items)
+    }
+  }
+  // Every key item is kept while there's room for them and a record of each other stratum.
+  claim if @key is some(at) and @key_items + other_strata(@strata.size, @key) <= @capacity {
+    @strata[at].size() == @key_items
+  }
+
+// The records and slots that shares by size are worked out from, which leave key items out.
+fn shared_load(capacity: Capacity, seen: Size, key_items: Size) -> Load {
+  require key_items <= seen
+
+  Load { records: seen - key_items, slots: capacity - key_items }
+}
+
+pub fn other_strata(strata: Size, key: Size?) -> Int { strata - Int(key is not none) }
 
 pub fn Pool.new(capacity: Capacity) -> Pool<T> {
   claim result.capacity == capacity and result.seen == 0 and result.strata.is_empty()
 
-  Pool { capacity, seen: 0, strata: [], donors: Donors.new() }
+  Pool { capacity, seen: 0, strata: [], key: none, key_items: 0, donors: Donors.new() }
 }
 
 // Adds a record to a stratum, or to a new one if `position` is just past the last.
-pub fn Pool.add(edit self, position: Size, take record: T, measurement: F64?, edit dice: any Dice) {
+pub fn Pool.add(
+  edit self,
+  position: Size,
+  is_key: Bool,
+  take record: T,
+  measurement: F64?,
+  edit dice: any Dice,
+) {
   spec grows = wanted(old @strata, position, position).size > counts_at(old @strata, position).size
   spec needs_slot = grows and old @seen >= old @capacity
 
   require position <= @strata.size
+  require if is_key { position == (@key else @strata.size) } else { @key != position }
+  claim @key == if is_key { some(position) } else { old @key }
+  claim @key_items == old @key_items + Int(is_key)
   claim @capacity == old @capacity and @seen == old @seen + 1
   claim @strata.size == max(old @strata.size, position + 1)
   claim every at, stratum in @strata {
@@ -91,15 +133,18 @@ pub fn Pool.add(edit self, position: Size, take record: T, measurement: F64?, ed
   }
 
   if position == @strata.size {
-    @strata.push(Stratum { reservoir: Reservoir.new(), spread: Spread.new() })
+    @strata.push(Stratum { reservoir: Reservoir.new(), spread: Spread.new(), is_key })
     @donors.push()
+    if is_key { @key = position }
   }
 
+  spec load_before = shared_load(@capacity, @seen, @key_items)
   @seen += 1
-  load = Load { records: @seen, slots: @capacity }
+  if is_key { @key_items += 1 }
+  load = shared_load(@capacity, @seen, @key_items)
   @donors.release(load)
   prove every at, stratum in @strata { @donors.waits.levels[at] == stratum.wait(load) } by {
-    wait_holds(stratum.seen(), stratum.size(), Load { ..load, records: old @seen }, load)
+    wait_holds(stratum.seen(), stratum.size(), load_before, load)
   }
 
   size_before = @strata[position].size()
@@ -109,19 +154,28 @@ pub fn Pool.add(edit self, position: Size, take record: T, measurement: F64?, ed
   if @seen <= @capacity or @strata[position].size() == size_before { return }
 
   // Once there's a stratum for every slot, a newcomer could only get one by emptying another.
-  donor = if position >= @capacity { position } else { cheapest_donor(@strata, @donors, load) }
+  donor = if position >= @capacity {
+    position
+  } else {
+    cheapest_donor(@strata, @donors, @key, load)
+  }
 
   @strata[donor].reservoir.evict(edit dice)
   @donors.set(donor, @strata[donor].loss(), @strata[donor].wait(load))
 }
 
-fn cheapest_donor<T: Owned>(strata: [Stratum<T>], donors: Donors, load: Load) -> Size {
+fn cheapest_donor<T: Owned>(strata: [Stratum<T>], donors: Donors, key: Size?, load: Load) -> Size {
+  spec key_items = seen_at(strata, key else -1)
+
   proved require is_ranked(strata, donors, load)
-  proved require strata.sum(stratum => stratum.seen()) == load.records
-  proved require strata.sum(stratum => stratum.size()) > load.slots
+  proved require every at, stratum in strata { stratum.is_key == (key == at) }
+  proved require if key is some(at) { at < strata.size }
+  proved require strata.sum(stratum => stratum.seen()) == load.records + key_items
+  proved require strata.sum(stratum => stratum.size()) > load.slots + key_items
   proved require any stratum in strata { stratum.size() >= 2 }
   claim result < strata.size and strata[result].size() >= 2
-  claim 2 * strata.size > load.slots
+  claim key != result or other_strata(strata.size, key) > load.slots
+  claim 2 * other_strata(strata.size, key) > load.slots
     or not falls_short(strata[result].seen(), strata[result].size(), load)
   claim every at, stratum in strata {
     if stratum.cost(load) is some(cost) {
@@ -129,7 +183,8 @@ fn cheapest_donor<T: Owned>(strata: [Stratum<T>], donors: Donors, load: Load) ->
     }
   }
 
-  donor = donors.cheapest() else panic("with more records than strata, one has several slots")
+  donor =
+    donors.cheapest() else key else panic("with more records than strata, one has several slots")
   proof if falls_short(strata[donor].seen(), strata[donor].size(), load) {
     few_slots_if_none_spare(strata, load)
   }
@@ -169,9 +224,16 @@ spec fn wanted<T: Owned>(strata: [Stratum<T>], position: Int, at: Int) -> Counts
 }
 
 // Whether it would cost the stratum `at` least to give up one of the slots that it wants, going by
-// the counts and spreads that include the new record.
+// the counts and spreads that include the new record. The key items only do if no other wants more
+// than one.
 spec fn Pool.is_donor(self, before: [Stratum<T>], position: Int, at: Int) -> Bool {
   if position >= @capacity { return at == position }
+  if @key == at {
+    return every other in 0..@strata.size {
+      other == at or wanted(before, position, other).size <= 1
+    }
+  }
+
   least = @cost_at(at, wanted(before, position, at).size) else return false
   every other in 0..@strata.size {
     if @cost_at(other, wanted(before, position, other).size) is some(cost) {
@@ -181,7 +243,9 @@ spec fn Pool.is_donor(self, before: [Stratum<T>], position: Int, at: Int) -> Boo
 }
 
 spec fn Pool.cost_at(self, at: Int, slots: Int) -> Cost? {
+  if @key == at { return none }
   stratum = try @strata.get(at)
   loss = try loss_of_slot(stratum.seen(), stratum.spread.deviation, try Size.of(slots))
-  (falls_short(stratum.seen(), slots, Load { records: @seen, slots: @capacity }), loss)
+  load = Load { records: @seen - @key_items, slots: @capacity - @key_items }
+  (falls_short(stratum.seen(), slots, load), loss)
 }

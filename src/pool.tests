@@ -1,13 +1,13 @@
 import random
 import ./outcomes { EveryOutcome }
 
-data Arrival { stratum: Size, measurement: F64 }
+data Arrival { stratum: Size, measurement: F64, is_key: Bool = false }
 
 // Each record is its own place in the stream.
 fn fill(capacity: Capacity, stream: [Arrival], edit dice: any Dice) -> Pool<Int> {
   var pool = Pool<Int>.new(capacity)
   for id, arrival in stream {
-    pool.add(arrival.stratum, id, arrival.measurement, edit dice)
+    pool.add(arrival.stratum, arrival.is_key, id, arrival.measurement, edit dice)
   }
 
   pool
@@ -18,11 +18,13 @@ fn sizes_after(capacity: Capacity, stream: [Arrival], seed: Int = 1) -> List<Int
   fill(capacity, stream, edit rng).strata.map(stratum => Int(stratum.size()))
 }
 
-// Reads a stream such as "a1 b5", where a letter is a stratum and a number is a measurement.
+// Reads a stream such as "a1 b5", where a letter is a stratum and a number is a measurement. A
+// capital letter is the key items' stratum.
 fn stream_of(text: Str) -> List<Arrival> {
   text.words().map(word => Arrival {
-    stratum: Int(word[0]) - Int('a'),
+    stratum: Int(word[0].lower_ascii()) - Int('a'),
     measurement: word[1..].to_float() else panic("a number"),
+    is_key: word[0] is 'A'..='Z',
   })
 }
 
@@ -54,7 +56,9 @@ test "every record has the same chance as the rest of its stratum, through every
     (3, "a0 a9 a3 a7 b0 b90 c1 a2 b5"),       // Two strata appear, and the first shrinks for each.
     (4, "a0 a1 a0 b0 b0 b50 b99 b0 b99 b0"),  // The second is evicted, and then outgrows the first.
     (4, "a5 a5 b0 b1 b2 a5 a90 a0 a99 b1 c3"),
-    (2, "a0 a1 a2 b0 c0 c1 b1 a3"),  // The third never gets a slot.
+    (2, "a0 a1 a2 b0 c0 c1 b1 a3"),        // The third never gets a slot.
+    (4, "a0 a9 a3 a7 B5 a2 B5 a4 a1"),     // Key items take the first's slots.
+    (4, "A0 A1 b0 b5 A2 A3 b1 A4 c0 A5"),  // They outgrow the room, and then a stratum appears.
   )
 
   stream = stream_of(text)
@@ -154,6 +158,13 @@ test "if none has a slot to spare, Neyman allocation chooses among those that ha
   expect sizes_after(6, stream_of("{"a0 a1 b0 b9 ".repeat(20)} c0 d0 e0")) == [1, 2, 1, 1, 1]
 }
 
+test "key items give up a slot only if no other stratum has more than one" {
+  expect sizes_after(4, stream_of("a0 a50 a99 B1 B1 B1")) == [1, 3]
+  expect sizes_after(4, stream_of("A1 A1 b0 b99 c0")) == [2, 1, 1]
+  expect sizes_after(4, stream_of("A1 A1 b0 b99 c0 d0")) == [1, 1, 1, 1]
+  expect sizes_after(4, stream_of("A1 A1 A1 A1 A1 {"b0 b99 ".repeat(20)}")) == [3, 1]
+}
+
 // A stretch of a stream, in which some strata take turns and their measurements swing by up to
 // `swing` times 10 or so. With 0 they're flat, and with so few choices ties are common.
 data Stretch { first: Few, others: Few, length: Length, swing: Swing }
@@ -172,36 +183,60 @@ fn stream_from(stretches: [Stretch]) -> List<Arrival> {
   numbered(pairs, 256)
 }
 
-test "no stratum ever has less than half its share by size" (stretches: Stretches, extra: Slots) {
-  stream = stream_from(stretches)
-  strata = Set.of(stream.map(arrival => arrival.stratum)).size
-  capacity = max(2 * strata, 1) + each(0, extra)
+// Makes one stratum the key items', if the stream has that many.
+fn with_key(stream: [Arrival], key: Few?) -> List<Arrival> {
+  stream.map(arrival => Arrival { ..arrival, is_key: key == arrival.stratum })
+}
+
+test "no stratum ever has less than half its share by size" (
+  stretches: Stretches,
+  extra: Slots,
+  key: Few,
+) {
+  stream = with_key(stream_from(stretches), each(none, key % 4))
+  strata = Set.of(stream.filter(arrival => not arrival.is_key).map(arrival => arrival.stratum)).size
+  capacity = max(2 * strata, 1) + stream.count(arrival => arrival.is_key) + each(0, extra)
   var pool = Pool<Int>.new(capacity), rng = random.new(1)
   for id, arrival in stream {
-    pool.add(arrival.stratum, id, arrival.measurement, edit rng)
+    pool.add(arrival.stratum, arrival.is_key, id, arrival.measurement, edit rng)
     if pool.seen < capacity { continue }
+    key_items = stream[..id + 1].count(earlier => earlier.is_key)
     for stratum in pool.strata {
-      expect stratum.size() >= capacity * stratum.seen() / (2 * pool.seen)
+      expect stratum.size()
+        >= if stratum.is_key {
+          key_items
+        } else {
+          (capacity - key_items) * stratum.seen() / (2 * (pool.seen - key_items))
+        }
     }
   }
 }
 
 // A slow model of who has the slots. A stratum samples at the rate that its last eviction left it,
 // which is `kept` in `out_of`. It takes Neyman's scores as given, since neyman.tests checks those.
-data Modeled { seen: Size = 0, kept: Size = 1, out_of: Size = 1, spread: Spread = Spread.new() }
+data Modeled {
+  seen: Size = 0,
+  kept: Size = 1,
+  out_of: Size = 1,
+  spread: Spread = Spread.new(),
+  is_key: Bool,
+}
 
 fn Modeled.slots(self) -> Size { @seen * @kept / @out_of }
 
 fn add_to_model(edit model: List<Modeled>, capacity: Capacity, arrival: Arrival) {
-  if arrival.stratum == model.size { model.push(Modeled {}) }
+  if arrival.stratum == model.size { model.push(Modeled { is_key: arrival.is_key }) }
   model[arrival.stratum].seen += 1
   model[arrival.stratum].spread = model[arrival.stratum].spread.including(arrival.measurement)
   if model.sum(stratum => stratum.slots()) <= capacity { return }
 
+  key_items = model.sum(stratum => if stratum.is_key { stratum.seen } else { 0 })
   all_seen = model.sum(stratum => stratum.seen)
-  with_several = List.filled_by(model.size, at => at).filter(at => model[at].slots() > 1)
+  with_several = List
+    .filled_by(model.size, at => at)
+    .filter(at => model[at].slots() > 1 and not model[at].is_key)
   with_spare = with_several.filter(at => {
-    share = F64(capacity * model[at].seen) / F64(all_seen)
+    share = F64((capacity - key_items) * model[at].seen) / F64(all_seen - key_items)
     F64(model[at].slots() - 1) >= share / 2.0
   })
 
@@ -211,20 +246,22 @@ fn add_to_model(edit model: List<Modeled>, capacity: Capacity, arrival: Arrival)
     (loss else panic("it has several slots"), -at)
   })
 
-  edit donor = model[cheapest else arrival.stratum]
+  last_resort = model.find_where(stratum => stratum.is_key and stratum.slots() > 1)
+  edit donor = model[cheapest else last_resort else arrival.stratum]
   donor.kept = donor.slots() - 1
   donor.out_of = donor.seen
 }
 
-test "the slots are the model's after every record" (stretches: Stretches, slots: Slots) {
-  stream = stream_from(stretches)
+test "the slots are the model's after every record" (stretches: Stretches, slots: Slots, key: Few) {
+  stream = with_key(stream_from(stretches), each(none, key % 4))
   strata = Set.of(stream.map(arrival => arrival.stratum)).size
 
   // With few more slots than strata, there are times when none has one to spare.
-  capacity = each(slots, strata + 1 + slots / 10)
+  key_items = stream.count(arrival => arrival.is_key)
+  capacity = each(slots, strata + 1 + slots / 10, key_items + slots)
   var pool = Pool<Int>.new(capacity), model = List<Modeled>(), rng = random.new(1)
   for id, arrival in stream {
-    pool.add(arrival.stratum, id, arrival.measurement, edit rng)
+    pool.add(arrival.stratum, arrival.is_key, id, arrival.measurement, edit rng)
     add_to_model(edit model, capacity, arrival)
     expect pool.strata.map(stratum => stratum.size()) == model.map(stratum => stratum.slots())
   }

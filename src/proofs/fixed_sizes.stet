@@ -3,8 +3,8 @@
 
 part of pool
 
-// A position beyond the last stratum starts a new one.
-pub data Entry { position: Size, measurement: F64? }
+// A position beyond the last stratum starts a new one, as does the first key item.
+pub data Entry { position: Size, is_key: Bool, measurement: F64? }
 
 // Gives two pools the same stream, with different seeds.
 pub fn fill_twice(
@@ -19,10 +19,16 @@ pub fn fill_twice(
   for id, entry in stream {
     invariant have_same_counts(first, second) and first.seen == id
 
-    position = min(entry.position, first.strata.size)
+    position = if entry.is_key {
+      first.key else first.strata.size
+    } else {
+      min(entry.position, first.strata.size)
+    }
+
+    is_key = entry.is_key or first.key == position
     spec (first_before, second_before) = (first.strata, second.strata)
-    first.add(position, id, entry.measurement, edit first_rng)
-    second.add(position, id, entry.measurement, edit second_rng)
+    first.add(position, is_key, id, entry.measurement, edit first_rng)
+    second.add(position, is_key, id, entry.measurement, edit second_rng)
     prove every at in 0..first.strata.size {
       wanted(first_before, position, at) == wanted(second_before, position, at)
     }
@@ -48,6 +54,7 @@ pub fn fill_twice(
 spec fn have_same_counts(first: Pool<Int>, second: Pool<Int>) -> Bool {
   first.capacity == second.capacity
     and first.seen == second.seen
+    and first.key == second.key
     and first.strata.size == second.strata.size
     and every at, stratum in first.strata {
       stratum.reservoir.counts() == second.strata[at].reservoir.counts()
