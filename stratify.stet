@@ -16,7 +16,12 @@ import ./src/pool { Pool }
 // `:edges("amount", ["100", "499.99"])` cuts any number into three bands at those edges.
 pub type By = grouping.By
 
-// Where a record falls on one field: `:value(text)`, `:band(n)` counting from 0, or `:missing`.
+// Which records are always taken, as in `KeyItems { field: "amount", low: "-5000", high: "5000" }`.
+// Those are at or beyond a limit, and either limit may be left out.
+pub type KeyItems = grouping.KeyItems
+
+// Where a record falls on one field: `:value(text)`, `:band(n)` counting from 0, or `:missing`. A
+// key item has just the label `:key_item`.
 pub type Label = grouping.Label
 
 // Why a field can't be used as the plan asks.
@@ -45,10 +50,12 @@ pub data Plan {
   capacity: Capacity,
   // The same plan and stream always give the same sample.
   seed: Int,
+  // These records form a stratum of their own, and each takes a slot while there's room.
+  key_items: KeyItems? = none,
 }
 
 pub data Stratum<R: Owned> {
-  // One for each of the plan's `by`.
+  // One for each of the plan's `by`, or `[:key_item]` for the key items.
   labels: List<Label>,
   // The labels in words, such as "region = north, 0 <= amount <= 249".
   name: Text,
@@ -93,12 +100,13 @@ pub type Sampler<R: Owned> {
   rng: Rng,
 }
   claim @names.size == @pool.strata.size
+  claim @pool.key == @names.position([:key_item])
 
 pub fn Sampler.new<R: Owned + Readable>(plan: Plan) -> Sampler<R> fails FieldError {
   claim if succeeds { result.capacity() == plan.capacity and result.seen() == 0 }
 
   Sampler {
-    grouping: Grouping<R>.new(plan.by, plan.spread_of),
+    grouping: Grouping<R>.new(plan.by, plan.spread_of, plan.key_items),
     names: Map(),
     pool: Pool.new(plan.capacity),
     rng: random.new(plan.seed),
@@ -158,12 +166,15 @@ pub fn Sampler.add<R: Owned + Readable>(edit self, take record: R) {
   measurement = @grouping.measurement(record)
   position = @names.position(labels) else @names.size
   if position == @names.size { @names[labels] = @grouping.describe(labels) }
-  @pool.add(position, false, record, measurement, edit @rng)
+  @pool.add(position, labels is [:key_item], record, measurement, edit @rng)
 }
 
 // Returns each stratum with its sample so far, in the order that they appeared. It can be called at
 // any point in the stream, and has no effect on later samples.
 pub fn Sampler.strata<R: Owned + Copy>(self) -> List<Stratum<R>> {
+  spec key_items = @seen_in([:key_item])
+  spec others = @names.size - Int(key_items > 0)
+
   claim result.size == @names.size and result.sum(stratum => stratum.seen) == @seen()
   claim every stratum in result { stratum.seen == @seen_in(stratum.labels) }
   claim every stratum in result {
@@ -178,10 +189,19 @@ pub fn Sampler.strata<R: Owned + Copy>(self) -> List<Stratum<R>> {
       and (@seen() < @capacity() or stratum.records.size == stratum.slots)
   }
 
-  // However a stratum starts, it has at least half its share by size, rounded down.
-  claim if @seen() >= @capacity() and 2 * result.size <= @capacity() {
+  // Every key item is sampled while there's room for them and a record of each other stratum.
+  claim if key_items + others <= @capacity() {
     every stratum in result {
-      stratum.records.size >= @capacity() * stratum.seen / (2 * @seen())
+      stratum.labels != [:key_item] or stratum.records.size == stratum.seen
+    }
+  }
+
+  // However another stratum starts, it has at least half its share by size, rounded down.
+  claim if @seen() >= @capacity() and 2 * others <= @capacity() - key_items {
+    every stratum in result {
+      stratum.labels == [:key_item]
+        or stratum.records.size
+          >= (@capacity() - key_items) * stratum.seen / (2 * (@seen() - key_items))
     }
   }
 
@@ -193,8 +213,9 @@ pub fn Sampler.strata<R: Owned + Copy>(self) -> List<Stratum<R>> {
   }
 
   prove every at in 0..@pool.strata.size {
-    if @seen() >= @capacity() and 2 * @pool.strata.size <= @capacity() {
-      @pool.strata[at].size() >= @capacity() * @pool.strata[at].seen() / (2 * @seen())
+    if @seen() >= @capacity() and 2 * others <= @capacity() - key_items and @pool.key != at {
+      @pool.strata[at].size()
+        >= (@capacity() - key_items) * @pool.strata[at].seen() / (2 * (@seen() - key_items))
     }
   } by {
     pool.has_half_share(@pool, at)

@@ -298,3 +298,79 @@ test "an amount is cut at listed edges, and a band is reported once it has a rec
     ("2000.00 <= amount", [:band(3)], 1),
   ]
 }
+
+fn audited(
+  payments: [Payment],
+  by: [By],
+  key_items: KeyItems,
+  capacity: Capacity,
+  seed: Int,
+) -> Sampler<Payment> {
+  var sampler = Sampler<Payment>.new(Plan { by, spread_of: "amount", capacity, seed, key_items })
+  for id, payment in payments { sampler.add(Payment { ..payment, id }) }
+  sampler
+}
+
+// Strata by region, and key items from 1,000 up.
+fn by_region(payments: [Payment], capacity: Capacity, seed: Int = 1) -> Sampler<Payment> {
+  audited(payments, [:value("region")], KeyItems { field: "amount", high: "1000" }, capacity, seed)
+}
+
+fn one_to(last: Size, region: Str) -> List<Payment> {
+  List.filled_by(last, at => Payment { region, amount: at + 1 })
+}
+
+fn thousands(count: Size) -> List<Payment> {
+  List.filled(count, Payment { region: "sales", amount: 1000 })
+}
+
+fn summary(sampler: Sampler<Payment>) -> List<Text> {
+  sampler.strata().map(stratum => "{stratum.name}: {stratum.slots} of {stratum.seen}")
+}
+
+test "records at or beyond either limit are all taken, and the others share what's left" {
+  payments =
+    one_to(500, "a") + [1000, 5000, -1000, -999, 999].map(amount => Payment { region: "a", amount })
+  sampler =
+    audited(payments, [], KeyItems { field: "amount", low: "-1000", high: "1000" }, 20, each(1..=3))
+  expect summary(sampler) == ["all other records: 17 of 502", "key items: 3 of 3"]
+  expect sampler.strata().map(stratum => stratum.labels) == [[], [:key_item]]
+  expect sampler.sample()[17..].map(entry => (entry.record.amount, entry.weight))
+    == [(1000, 1.0), (5000, 1.0), (-1000, 1.0)]
+  expect sampler.seen_in([:key_item]) == 3 and (sampler.strata()[1].spread - 2494.438).abs() < 0.001
+}
+
+test "key items come off the shares by size, whether they're first or last" {
+  seed = each(1..=3)
+  expect summary(by_region(rising + fees, 30, seed))
+    == ["region = sales: 22 of 100", "region = fees: 8 of 100"]
+  others: List<Text> = ["region = sales: 15 of 100", "region = fees: 5 of 100"]
+  expect summary(by_region(rising + fees + thousands(10), 30, seed))
+    == others + ["key items: 10 of 10"]
+  expect summary(by_region(thousands(10) + rising + fees, 30, seed))
+    == ["key items: 10 of 10"] + others
+}
+
+test "with more strata than slots, the key items count as one stratum" {
+  sampler = by_region(one_to(1, "a") + one_to(1, "b") + thousands(each(1, 4)), 2)
+  expect sampler.strata().map(stratum => stratum.slots) == [1, 1, 0]
+  expect sampler.strata()[2].name == "key items" and sampler.strata()[2].seen == sampler.seen() - 2
+  expect sampler.sample() fails TooManyStrata { strata: 3, capacity: 2 }
+}
+
+test "an audit has bands at its own edges, and every large amount" {
+  payments = List.filled_by(10_000, at => Payment {
+    region: "a",
+    amount: 1_000_000 / (1 + 7919 * at % 10_000),
+  })
+
+  by: List<By> = [:edges("amount", ["200", "1000", "5000"])]
+  sampler = audited(payments, by, KeyItems { field: "amount", high: "50000" }, 100, each(1..=3))
+  expect summary(sampler).sorted() == [
+    "1000 <= amount < 5000: 13 of 800",
+    "200 <= amount < 1000: 17 of 4000",
+    "5000 <= amount: 29 of 180",
+    "amount < 200: 21 of 5000",
+    "key items: 20 of 20",
+  ]
+}

@@ -3,15 +3,20 @@
 import ./bands { BandCount, ExactBands, FloatBands, decimal_text }
 import ./edges { Edges }
 import ./fields { Field, Readable }
+import ./limits { Limits }
 import ./points { Edge, Misfit, Point, exact_edge, float_edge }
 
 // How one field divides the records: by each value that it takes, into bands of equal width, or
 // into bands between listed edges.
 pub type By = value(Text) | bands(Text, BandCount) | edges(Text, List<Text>)
 
+// A record is a key item if this field is at or above `high`, or at or below `low`.
+pub data KeyItems { field: Text, low: Text? = none, high: Text? = none }
+
 // Where a record falls on one field. Bands count from 0, and `missing` is for a field that's none
 // or NaN.
-pub type Label = missing | value(Text) | band(Int)
+// A key item has the one label `key_item`, in place of any others.
+pub type Label = missing | value(Text) | band(Int) | key_item
 
 // Each case holds the field's name, and then the plan's number if one is at fault.
 pub type FieldError =
@@ -22,6 +27,8 @@ pub type FieldError =
   | needs_bands(Text)
   | no_edges(Text)
   | edges_out_of_order(Text)
+  | no_limits(Text)
+  | limits_out_of_order(Text)
   | not_finite(Text, Text)
   | too_fine(Text, Text)
 
@@ -37,6 +44,9 @@ FieldError is Shown {
       :needs_bands(name) => "{name} is a float, so it has to be cut into bands"
       :no_edges(name) => "{name} has no edges to be cut at"
       :edges_out_of_order(name) => "the edges of {name} don't strictly rise, after any rounding"
+      :no_limits(name) => "{name} has neither a low nor a high limit for key items"
+      :limits_out_of_order(name) =>
+        "the low limit of {name} isn't below the high one, after any rounding"
       :not_finite(name, number) => "\"{number}\" isn't a finite number for {name}"
       :too_fine(name, number) => "{number} is finer than {name} can hold"
     }
@@ -46,10 +56,15 @@ FieldError is Shown {
 type Cut = each_value(Size) | exact(ExactBands) | float(FloatBands) | listed(Edges)
 data Basis { name: Text, position: Size, cut: Cut }
 data Measure { position: Size, unit: F64 }
+data KeyField { position: Size, limits: Limits }
 
-pub type Grouping<R> { bases: List<Basis>, measure: Measure? }
+pub type Grouping<R> { bases: List<Basis>, measure: Measure?, key: KeyField? }
 
-pub fn Grouping.new<R: Readable>(by: [By], spread_of: Str?) -> Grouping<R> fails FieldError {
+pub fn Grouping.new<R: Readable>(
+  by: [By],
+  spread_of: Str?,
+  key_items: KeyItems? = none,
+) -> Grouping<R> fails FieldError {
   var bases = List<Basis>()
   for choice in by {
     bases.push(match choice {
@@ -60,7 +75,8 @@ pub fn Grouping.new<R: Readable>(by: [By], spread_of: Str?) -> Grouping<R> fails
   }
 
   measure = if spread_of is some(name) { some(measure_of(name, chosen<R>(name))) } else { none }
-  Grouping { bases, measure }
+  key = key_items.map(items => key_field_of(items, chosen<R>(items.field)))
+  Grouping { bases, measure, key }
 }
 
 fn chosen<R: Readable>(name: Str) -> Field fails FieldError {
@@ -102,6 +118,18 @@ fn basis_of_edges(name: Str, field: Field, numbers: [Text]) -> Basis fails Field
   Basis { name, position: field.position, cut: :listed(edges) }
 }
 
+fn key_field_of(items: KeyItems, field: Field) -> KeyField fails FieldError {
+  name = items.field
+  low = items.low.map(number => edge_of(name, field, number).point)
+  high = items.high.map(number => edge_of(name, field, number).point)
+  if low is none and high is none { fail :no_limits(name) }
+  if (low, high) is (some(lower), some(upper)) and not lower.is_below(upper) {
+    fail :limits_out_of_order(name)
+  }
+
+  KeyField { position: field.position, limits: Limits { low, high } }
+}
+
 fn edge_of(name: Str, field: Field, number: Str) -> Edge fails FieldError {
   match field.kind {
     :exact(range) => exact_edge(number, range.places) catch e { fail refusal(name, number, e) }
@@ -127,6 +155,7 @@ fn measure_of(name: Str, field: Field) -> Measure fails FieldError {
 
 // Two records are in the same stratum exactly when they have the same labels.
 pub fn Grouping.labels<R: Readable>(self, record: R) -> List<Label> {
+  if @is_key_item(record) { return [:key_item] }
   @bases.map(basis => match (basis.cut, record.value_at(basis.position)) {
     (_, :missing) => Label.missing
     (:each_value(_), :category(text)) => :value(text)
@@ -144,6 +173,11 @@ pub fn Grouping.labels<R: Readable>(self, record: R) -> List<Label> {
   })
 }
 
+fn Grouping.is_key_item<R: Readable>(self, record: R) -> Bool {
+  key = @key else return false
+  Point.of(record.value_at(key.position)) is some(value) and key.limits.is_key(value)
+}
+
 pub fn Grouping.measurement<R: Readable>(self, record: R) -> F64? {
   measure = try @measure
   match record.value_at(measure.position) {
@@ -156,9 +190,13 @@ pub fn Grouping.measurement<R: Readable>(self, record: R) -> F64? {
 
 // Describes the stratum that has these labels.
 pub fn Grouping.describe(self, labels: [Label]) -> Text {
-  require labels.size == @bases.size
+  require labels is [:key_item] or labels.size == @bases.size
 
-  if labels.is_empty() { return "all records" }
+  if labels is [:key_item] { return "key items" }
+  if labels.is_empty() {
+    return if @key is none { "all records" } else { "all other records" }
+  }
+
   List.filled_by(labels.size, at => @bases[at].describe(labels[at])).join(", ")
 }
 
@@ -170,5 +208,6 @@ fn Basis.describe(self, label: Label) -> Text {
     (:float(bands), :band(band)) => bands.describe(@name, band)
     (:listed(edges), :band(band)) => edges.describe(@name, band)
     (:each_value(_), :band(_)) => panic("only a field that's cut into bands has a band's label")
+    (_, :key_item) => panic("a key item has no other labels")
   }
 }

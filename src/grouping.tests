@@ -62,6 +62,8 @@ test "a refusal's message names the field" {
     :needs_bands(name),
     :no_edges(name),
     :edges_out_of_order(name),
+    :no_limits(name),
+    :limits_out_of_order(name),
     :not_finite(name, "inf"),
     :too_fine(name, "0.5"),
   )
@@ -431,4 +433,63 @@ test "a float's band is the number of edges at or below it" (numbers: List<F64>,
 test "listed edges go beside a plan's other choices" {
   expect stratum(Row {}, [:value("site"), :edges("amount", ["99.5"]), :bands("heat", 5)])
     == "site = pier, 99.50 <= amount, 20 <= heat < 40"
+}
+
+fn is_key(record: Claim, key_items: KeyItems) -> Bool {
+  Grouping<Claim>.new([], none, key_items).labels(record) == [:key_item]
+}
+
+test "a record is a key item if it's at or beyond a limit" (a: Int, b: Int, other: Int) {
+  if a == b { return }
+  (low, high) = (Usd.units(min(a, b)), Usd.units(max(a, b)))
+  for amount in [low, low + 0.01, high - 0.01, high, Usd.units(other)] {
+    both = KeyItems { field: "amount", low: "{low}", high: "{high}" }
+    expect is_key(Claim { amount }, both) == (amount <= low or amount >= high)
+    expect is_key(Claim { amount }, KeyItems { ..both, high: none }) == (amount <= low)
+    expect is_key(Claim { amount }, KeyItems { ..both, low: none }) == (amount >= high)
+  }
+}
+
+test "a float's limits are rounded to its type, and a missing value or NaN is never a key item" {
+  (risk, expected): (F32?, Bool) = each(
+    (0.7, true),
+    (0.1, true),
+    (F32.infinity(), true),
+    (-F32.infinity(), true),
+    (F32(0.7).nextafter(0.0), false),
+    (F32(0.1).nextafter(1.0), false),
+    (F32.nan(), false),
+    (none, false),
+  )
+
+  expect is_key(Claim { risk }, KeyItems { field: "risk", low: "0.1", high: "0.7" }) == expected
+}
+
+test "key items are one stratum, whatever their other fields hold" {
+  by: List<By> = [:value("note"), :edges("risk", ["0.5"])]
+  grouping = Grouping<Claim>.new(by, none, KeyItems { field: "id", high: "9" })
+  labels = grouping.labels(Claim { id: 9, note: each("a", "b"), risk: each(none, 0.1, 0.9) })
+  expect labels == [:key_item] and grouping.describe(labels) == "key items"
+  expect grouping.describe(grouping.labels(Claim { id: 8, note: "a" }))
+    == "note = a, risk is missing"
+}
+
+test "limits that can't serve are refused, with the field's name and what's wrong" {
+  (key_items, error): (KeyItems, FieldError) = each(
+    (KeyItems { field: "colour", high: "1" }, :no_such_field("colour")),
+    (KeyItems { field: "note", low: "1" }, :not_a_number("note")),
+    (KeyItems { field: "id" }, :no_limits("id")),
+    (KeyItems { field: "id", low: "1000", high: "1000" }, :limits_out_of_order("id")),
+    (KeyItems { field: "id", low: "1", high: "-1" }, :limits_out_of_order("id")),
+    (KeyItems { field: "risk", low: "16777216", high: "16777217" }, :limits_out_of_order("risk")),
+    (KeyItems { field: "amount", high: "0.005" }, :too_fine("amount", "0.005")),
+    (KeyItems { field: "score", low: "-inf" }, :not_finite("score", "-inf")),
+  )
+
+  _ = is_key(Claim {}, key_items) catch refused {
+    expect refused == error
+    return
+  }
+
+  panic("the plan was accepted")
 }
