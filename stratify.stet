@@ -92,6 +92,16 @@ TooManyStrata is Shown {
   }
 }
 
+// Some key items aren't in the sample. A capacity of `needed` would have held them all, with a slot
+// for each other stratum.
+pub data TooManyKeyItems { key_items: Size, capacity: Capacity, needed: Int }
+
+TooManyKeyItems is Shown {
+  fn text(self) -> Text {
+    "a capacity of {@capacity} is too small for {@key_items.with_noun("key item", "key items")}: it would take {@needed}"
+  }
+}
+
 // `names` has the strata in the same order as the pool.
 pub type Sampler<R: Owned> {
   grouping: Grouping<R>,
@@ -122,6 +132,9 @@ pub fn Sampler.seen(self) -> Size { @pool.seen }
 pub fn Sampler.seen_in(self, labels: [Label]) -> Size {
   if @names.position(labels) is some(at) { @pool.strata[at].seen() } else { 0 }
 }
+
+// How many strata there are besides the key items'.
+spec fn Sampler.other_strata(self) -> Int { @names.size - Int(@seen_in([:key_item]) > 0) }
 
 spec fn Sampler.spread_in(self, labels: [Label]) -> Spread {
   if @names.position(labels) is some(at) { @pool.strata[at].spread } else { Spread.new() }
@@ -173,7 +186,7 @@ pub fn Sampler.add<R: Owned + Readable>(edit self, take record: R) {
 // any point in the stream, and has no effect on later samples.
 pub fn Sampler.strata<R: Owned + Copy>(self) -> List<Stratum<R>> {
   spec key_items = @seen_in([:key_item])
-  spec others = @names.size - Int(key_items > 0)
+  spec others = @other_strata()
 
   claim result.size == @names.size and result.sum(stratum => stratum.seen) == @seen()
   claim every stratum in result { stratum.seen == @seen_in(stratum.labels) }
@@ -242,13 +255,31 @@ pub fn Sampler.strata<R: Owned + Copy>(self) -> List<Stratum<R>> {
 
 // Returns the same records as `strata`, in one list, each with its weight. The sum of `weight`
 // times a field is an unbiased estimate of that field's total. It fails if a stratum has no slot,
-// since that estimate would silently leave the stratum out.
-pub fn Sampler.sample<R: Owned + Copy>(self) -> List<Weighted<R>> fails TooManyStrata {
-  claim fails == (@names.size > @capacity())
+// since that estimate would silently leave the stratum out. It also fails once a key item has been
+// left out.
+pub fn Sampler.sample<R: Owned + Copy>(self) -> List<Weighted<R>>
+    fails TooManyStrata | TooManyKeyItems {
+  spec key_items = @seen_in([:key_item])
+
+  claim fails == (key_items + @other_strata() > @capacity())
+  claim if @names.size > @capacity() {
+    fails TooManyStrata(error) and error.strata == @names.size and error.capacity == @capacity()
+  } else if fails {
+    fails TooManyKeyItems(error)
+      and error.key_items == key_items
+      and error.capacity == @capacity()
+      and error.needed == key_items + @other_strata()
+  }
+
   claim if succeeds { result.size == min(@seen(), @capacity()) }
 
   claim if succeeds {
     identical(result, @strata().flat_map(stratum => stratum.weighted()))
+  }
+
+  needed = @pool.key_items + pool.other_strata(@names.size, @pool.key)
+  if @names.size <= @capacity() < needed {
+    fail TooManyKeyItems { key_items: @pool.key_items, capacity: @capacity(), needed }
   }
 
   var sample = List<Weighted<R>>()

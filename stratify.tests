@@ -374,3 +374,66 @@ test "an audit has bands at its own edges, and every large amount" {
     "key items: 20 of 20",
   ]
 }
+
+const just_fitting = one_to(10, "a") + one_to(10, "b") + thousands(3)
+
+test "the whole sample can be had while every key item fits, and fails from then on" {
+  var sampler = by_region(just_fitting, 5, each(1..=3))
+  expect sampler.strata().map(stratum => stratum.slots) == [1, 1, 3]
+  expect sampler.sample().map(entry => entry.weight) == [10.0, 10.0, 1.0, 1.0, 1.0]
+
+  sampler.add(Payment { region: "a", amount: 1000 })
+  expect sampler.strata().map(stratum => stratum.slots) == [1, 1, 3]
+  expect sampler.sample() fails TooManyKeyItems { key_items: 4, capacity: 5, needed: 6 }
+  expect "{TooManyKeyItems { key_items: 4, capacity: 5, needed: 6 }}"
+    == "a capacity of 5 is too small for 4 key items: it would take 6"
+
+  sampler.add(Payment { region: "b", amount: 7 })
+  expect summary(sampler) == ["region = a: 1 of 10", "region = b: 1 of 11", "key items: 3 of 4"]
+  expect sampler.sample() fails TooManyKeyItems { key_items: 4, capacity: 5, needed: 6 }
+}
+
+test "a new stratum takes a key item's slot if no other has more than one" {
+  sampler = by_region(just_fitting + one_to(1, "c"), 5, each(1..=3))
+  expect summary(sampler)[2] == "key items: 2 of 3" and sampler.strata()[2].weight() == 1.5
+  expect sampler.sample() fails TooManyKeyItems { key_items: 3, capacity: 5, needed: 6 }
+}
+
+test "over many seeds, key items that don't all fit are sampled equally often" {
+  runs = 2000
+  var times_sampled = List.filled(4, 0)
+  for seed in 0..runs {
+    for payment in by_region(just_fitting + thousands(1), 5, seed).strata()[2].records {
+      times_sampled[payment.id - 20] += 1
+    }
+  }
+
+  for times in times_sampled {
+    expect (F64(times) - F64(runs) * 0.75).abs() < 4.5 * (F64(runs) * 0.75 * 0.25).sqrt()
+  }
+}
+
+test "after any record, the sample has every key item or says what it would take" (
+  rows: List<(Region, Bool)>,
+  seed: Int,
+) {
+  capacity = each(1, 2, 3, 4, 7, 20)
+  var sampler = by_region([], capacity, seed), large = List<Payment>(), regions = Set<Region>()
+  for id, (region, is_large) in rows {
+    payment = Payment { region: region.name, amount: id % 7 + if is_large { 1000 } else { 0 }, id }
+    sampler.add(payment)
+    if is_large { large.push(payment) } else { regions.add(region) }
+    expect sampler.strata().sum(stratum => stratum.slots) == capacity
+
+    strata = regions.size + min(large.size, 1)
+    needed = regions.size + large.size
+    if strata > capacity {
+      expect sampler.sample() fails TooManyStrata { strata, capacity }
+    } else if needed > capacity {
+      expect sampler.sample() fails TooManyKeyItems { key_items: large.size, capacity, needed }
+    } else {
+      expect sampler.sample().filter(entry => entry.record.amount >= 1000)
+        == large.map(record => Weighted { record, weight: 1.0 })
+    }
+  }
+}
