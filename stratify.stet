@@ -98,7 +98,7 @@ pub data TooManyKeyItems { key_items: Size, capacity: Capacity, needed: Int }
 
 TooManyKeyItems is Shown {
   fn text(self) -> Text {
-    "a capacity of {@capacity} is too small for {@key_items.with_noun("key item", "key items")}: it would take {@needed}"
+    "a capacity of {@capacity} is too small for {@key_items} key items: it would take {@needed}"
   }
 }
 
