@@ -160,8 +160,15 @@ pub fn Pool.add(
     cheapest_donor(@strata, @donors, @key, load)
   }
 
+  spec grown = @strata
+  prove every at, stratum in grown {
+    stratum.reservoir.counts() == wanted(old @strata, position, at)
+  }
+
   @strata[donor].reservoir.evict(edit dice)
   @donors.set(donor, @strata[donor].loss(), @strata[donor].wait(load))
+  prove every at, stratum in grown { @cost_at(at, stratum.size()) == stratum.cost(load) }
+  prove every at in 0..@strata.size { @is_donor(old @strata, position, at) == (at == donor) }
 }
 
 fn cheapest_donor<T: Owned>(strata: [Stratum<T>], donors: Donors, key: Size?, load: Load) -> Size {
@@ -174,6 +181,7 @@ fn cheapest_donor<T: Owned>(strata: [Stratum<T>], donors: Donors, key: Size?, lo
   proved require strata.sum(stratum => stratum.size()) > load.slots + key_items
   proved require any stratum in strata { stratum.size() >= 2 }
   claim result < strata.size and strata[result].size() >= 2
+  claim key != result or every at, stratum in strata { at == result or stratum.size() <= 1 }
   claim key != result or other_strata(strata.size, key) > load.slots
   claim 2 * other_strata(strata.size, key) > load.slots
     or not falls_short(strata[result].seen(), strata[result].size(), load)
@@ -185,8 +193,10 @@ fn cheapest_donor<T: Owned>(strata: [Stratum<T>], donors: Donors, key: Size?, lo
 
   donor =
     donors.cheapest() else key else panic("with more records than strata, one has several slots")
-  proof if falls_short(strata[donor].seen(), strata[donor].size(), load) {
-    few_slots_if_none_spare(strata, load)
+  proof if key == donor {
+    no_surplus_if_one_each(strata, donor)
+  } else if falls_short(strata[donor].seen(), strata[donor].size(), load) {
+    many_strata_if_none_spare(strata, key, load)
   }
 
   donor

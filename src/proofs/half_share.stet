@@ -1,5 +1,5 @@
 // Proves that while there are at most half as many strata as slots, each has at least half its
-// share by size, rounded down.
+// share by size, rounded down. Key items are left out of all of these.
 //
 // It's enough for each to sample at half the rate of the whole pool, or more. The pool's rate only
 // falls, and a stratum's only changes at an eviction, which leaves it that much if it had a slot to
@@ -12,10 +12,14 @@ spec fn has_half_rate(counts: Counts, capacity: Int, all_seen: Int) -> Bool {
 }
 
 pub proof fn has_half_share<T: Owned>(pool: Pool<T>, at: Size) {
-  require at < pool.strata.size, pool.seen >= pool.capacity, 2 * pool.strata.size <= pool.capacity
-  claim pool.strata[at].size() >= pool.capacity * pool.strata[at].seen() / (2 * pool.seen)
+  spec (capacity, all_seen) = (pool.capacity - pool.key_items, pool.seen - pool.key_items)
 
-  size_follows_rate(pool.strata[at].reservoir.counts(), pool.capacity, pool.seen)
+  require at < pool.strata.size, pool.key != at, all_seen >= capacity
+  require 2 * other_strata(pool.strata.size, pool.key) <= capacity
+
+  claim pool.strata[at].size() >= capacity * pool.strata[at].seen() / (2 * all_seen)
+
+  size_follows_rate(pool.strata[at].reservoir.counts(), capacity, all_seen)
 }
 
 proof fn size_follows_rate(counts: Counts, capacity: Int, all_seen: Int) {
@@ -27,17 +31,53 @@ proof fn size_follows_rate(counts: Counts, capacity: Int, all_seen: Int) {
   mul_monotonic(counts.seen * counts.earns + 1, (counts.size + 1) * counts.price, 2 * all_seen)
 }
 
-// Strata with no slot to spare have at most half their shares, and one more slot each.
-proof fn few_slots_if_none_spare<T: Owned>(strata: [Stratum<T>], load: Load) {
-  require load.slots >= 0
-  require every stratum in strata {
-    stratum.size() <= 1 or falls_short(stratum.seen(), stratum.size(), load)
+// If a slot is needed and none has one to spare, the strata are over half as many as the slots.
+proof fn many_strata_if_none_spare<T: Owned>(strata: [Stratum<T>], key: Size?, load: Load) {
+  spec key_items = seen_at(strata, key else -1)
+
+  require load.records > 0,
+    if key is some(at) { at < strata.size and strata[at].size() <= key_items }
+  require strata.sum(stratum => stratum.seen()) == load.records + key_items
+  require strata.sum(stratum => stratum.size()) > load.slots + key_items
+  require every at, stratum in strata {
+    key == at or stratum.size() <= 1 or falls_short(stratum.seen(), stratum.size(), load)
   }
 
-  claim 2 * (strata.sum(stratum => stratum.size()) - strata.size) * load.records
-    <= load.slots * strata.sum(stratum => stratum.seen())
+  claim 2 * other_strata(strata.size, key) > load.slots
+
+  if load.slots >= 0 {
+    few_slots_if_none_spare(strata, key else -1, load)
+    prove 2 * surplus(strata, key else -1) <= load.slots
+  }
+}
+
+// How many slots the strata have beyond one each, leaving out the one at `key`, if any.
+spec fn surplus<T: Owned>(strata: [Stratum<T>], key: Int) -> Int {
+  of_key = if 0 <= key < strata.size { strata[key].size() - 1 } else { 0 }
+  strata.sum(stratum => stratum.size()) - strata.size - of_key
+}
+
+// Strata with no slot to spare have at most half their shares, and one more slot each.
+proof fn few_slots_if_none_spare<T: Owned>(strata: [Stratum<T>], key: Int, load: Load) {
+  require load.slots >= 0
+  require every at, stratum in strata {
+    at == key or stratum.size() <= 1 or falls_short(stratum.seen(), stratum.size(), load)
+  }
+
+  claim 2 * surplus(strata, key) * load.records
+    <= load.slots * (strata.sum(stratum => stratum.seen()) - seen_at(strata, key))
 
   decreases strata.size
 
-  if strata.size > 0 { few_slots_if_none_spare(strata[..strata.size - 1], load) }
+  if strata.size > 0 {
+    few_slots_if_none_spare(strata[..strata.size - 1], key, load)
+  }
+}
+
+proof fn no_surplus_if_one_each<T: Owned>(strata: [Stratum<T>], key: Int) {
+  require every at, stratum in strata { at == key or stratum.size() <= 1 }
+  claim surplus(strata, key) <= 0
+  decreases strata.size
+
+  if strata.size > 0 { no_surplus_if_one_each(strata[..strata.size - 1], key) }
 }
