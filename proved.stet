@@ -23,9 +23,20 @@ pub fn sample_all(plan: Plan, invoices: [Invoice]) -> Sampler<Invoice> {
     }
   }
 
+  // While there's room, no key item is missing from what's reported.
+  claim if succeeds and result.key_items_fit() {
+    every invoice in invoices {
+      result.labels_of(invoice) != [:key_item] or any stratum in result.strata() {
+        stratum.labels == [:key_item]
+          and stratum.records.count_of(invoice) == invoices.count_of(invoice)
+      }
+    }
+  }
+
   var sampler = Sampler<Invoice>.new(plan)
   for at, invoice in invoices {
     invariant holds_only(sampler, invoices[..at])
+    invariant if sampler.key_items_fit() { holds_key_items(sampler, invoices[..at]) }
 
     sampler.add(invoice)
   }
@@ -41,6 +52,13 @@ spec fn holds_only(sampler: Sampler<Invoice>, added: [Invoice]) -> Bool {
         or (sampler.copies_in(labels, invoice) <= added.count_of(invoice)
           and sampler.labels_of(invoice) == labels)
     }
+  }
+}
+
+spec fn holds_key_items(sampler: Sampler<Invoice>, added: [Invoice]) -> Bool {
+  every invoice: Invoice {
+    sampler.labels_of(invoice) != [:key_item]
+      or sampler.copies_in([:key_item], invoice) == added.count_of(invoice)
   }
 }
 

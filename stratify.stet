@@ -136,6 +136,11 @@ pub fn Sampler.seen_in(self, labels: [Label]) -> Size {
 // How many strata there are besides the key items'.
 spec fn Sampler.other_strata(self) -> Int { @names.size - Int(@seen_in([:key_item]) > 0) }
 
+// Whether there's room for every key item and a record of each other stratum.
+pub spec fn Sampler.key_items_fit(self) -> Bool {
+  @seen_in([:key_item]) + @other_strata() <= @capacity()
+}
+
 spec fn Sampler.spread_in(self, labels: [Label]) -> Spread {
   if @names.position(labels) is some(at) { @pool.strata[at].spread } else { Spread.new() }
 }
@@ -175,6 +180,14 @@ pub fn Sampler.add<R: Owned + Readable>(edit self, take record: R) {
     }
   }
 
+  claim if @key_items_fit() {
+    (old self).key_items_fit() and every other: R {
+      @copies_in([:key_item], other)
+        == (old self).copies_in([:key_item], other)
+          + Int(own_labels == [:key_item] and identical(other, record))
+    }
+  }
+
   labels = @labels_of(record)
   measurement = @grouping.measurement(record)
   position = @names.position(labels) else @names.size
@@ -202,11 +215,16 @@ pub fn Sampler.strata<R: Owned + Copy>(self) -> List<Stratum<R>> {
       and (@seen() < @capacity() or stratum.records.size == stratum.slots)
   }
 
-  // Every key item is sampled while there's room for them and a record of each other stratum.
-  claim if key_items + others <= @capacity() {
-    every stratum in result {
-      stratum.labels != [:key_item] or stratum.records.size == stratum.seen
-    }
+  // While they fit, every key item is sampled.
+  claim if @key_items_fit() {
+    (key_items == 0 or any stratum in result { stratum.labels == [:key_item] })
+      and every stratum in result {
+        if stratum.labels == [:key_item] {
+          stratum.records.size == stratum.seen and every record: R {
+            stratum.records.count_of(record) == @copies_in([:key_item], record)
+          }
+        }
+      }
   }
 
   // However another stratum starts, it has at least half its share by size, rounded down.
@@ -261,7 +279,7 @@ pub fn Sampler.sample<R: Owned + Copy>(self) -> List<Weighted<R>>
     fails TooManyStrata | TooManyKeyItems {
   spec key_items = @seen_in([:key_item])
 
-  claim fails == (key_items + @other_strata() > @capacity())
+  claim succeeds == @key_items_fit()
   claim if @names.size > @capacity() {
     fails TooManyStrata(error) and error.strata == @names.size and error.capacity == @capacity()
   } else if fails {

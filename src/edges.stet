@@ -9,6 +9,7 @@ pub type Edges { pub readonly list: List<Edge> }
 // Returns none unless the edges strictly rise.
 pub fn Edges.of(take list: List<Edge>) -> Edges? {
   require not list.is_empty()
+  claim (result is not none) == every at in 1..list.size { is_rise(list[at - 1], list[at]) }
 
   for at in 1..list.size {
     if not is_rise(list[at - 1], list[at]) { return none }
@@ -19,10 +20,15 @@ pub fn Edges.of(take list: List<Edge>) -> Edges? {
 
 fn is_rise(lower: Edge, upper: Edge) -> Bool { lower.point.is_below(upper.point) }
 
+// Whether a value is at or above the band's lower edge and below its upper one, where it has them.
+pub spec fn Edges.is_in_band(self, value: Point, band: Int) -> Bool {
+  0 <= band <= @list.size
+    and (band == 0 or not value.is_below(@list[band - 1].point))
+    and (band == @list.size or value.is_below(@list[band].point))
+}
+
 pub fn Edges.band_of(self, value: Point) -> Int {
-  claim 0 <= result <= @list.size
-  claim result == 0 or not value.is_below(@list[result - 1].point)
-  claim result == @list.size or value.is_below(@list[result].point)
+  claim @is_in_band(value, result)
 
   @list.partition_point(edge => not value.is_below(edge.point))
 }

@@ -155,6 +155,16 @@ fn measure_of(name: Str, field: Field) -> Measure fails FieldError {
 
 // Two records are in the same stratum exactly when they have the same labels.
 pub fn Grouping.labels<R: Readable>(self, record: R) -> List<Label> {
+  claim (result == [:key_item]) == @is_key_item(record)
+
+  // Unless it's a key item, a value is in the band that its listed edges give it.
+  claim @is_key_item(record)
+    or (result.size == @bases.size and every at, basis in @bases {
+      if basis.cut is :listed(edges) and Point.of(record.value_at(basis.position)) is some(value) {
+        result[at] is :band(band) and edges.is_in_band(value, band)
+      }
+    })
+
   if @is_key_item(record) { return [:key_item] }
   @bases.map(basis => match (basis.cut, record.value_at(basis.position)) {
     (_, :missing) => Label.missing

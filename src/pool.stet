@@ -117,6 +117,14 @@ pub fn Pool.add(
     }
   }
 
+  // No key item is lost while they have a slot each.
+  claim if @key is some(at) and @strata[at].size() == @key_items {
+    every other: T {
+      @strata[at].reservoir.copies_of(other)
+        == copies_at(old @strata, at, other) + Int(is_key and identical(other, record))
+    }
+  }
+
   // Only this stratum may gain a slot, and only the donor gives one up.
   claim every at, stratum in @strata {
     stratum.reservoir.counts()

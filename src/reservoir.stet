@@ -82,6 +82,12 @@ pub fn Reservoir.offer(edit self, take record: T, edit dice: any Dice) {
     @copies_of(other) <= (old self).copies_of(other) + Int(identical(other, record))
   }
 
+  claim if @size() == @seen {
+    every other: T {
+      @copies_of(other) == (old self).copies_of(other) + Int(identical(other, record))
+    }
+  }
+
   @seen += 1
   credit = @credit + @earns
   if credit < @price {
@@ -128,6 +134,9 @@ pub fn Reservoir.evict(edit self, edit dice: any Dice) {
 pub fn Reservoir.sample<T: Owned + Copy>(self, edit dice: any Dice) -> List<T> {
   claim result.size == @size()
   claim every record: T { result.count_of(record) <= @copies_of(record) }
+  claim if @size() == @seen {
+    every record: T { result.count_of(record) == @copies_of(record) }
+  }
 
   var records = copy @kept
   if @place_for_runner_up(edit dice) is some(at) and @runner_up is some(record) {
