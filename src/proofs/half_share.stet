@@ -45,10 +45,7 @@ proof fn many_strata_if_none_spare<T: Owned>(strata: [Stratum<T>], key: Size?, l
 
   claim 2 * other_strata(strata.size, key) > load.slots
 
-  if load.slots >= 0 {
-    few_slots_if_none_spare(strata, key else -1, load)
-    prove 2 * surplus(strata, key else -1) <= load.slots
-  }
+  if load.slots >= 0 { few_slots_if_none_spare(strata, key else -1, load) }
 }
 
 // How many slots the strata have beyond one each, leaving out the one at `key`, if any.
