@@ -1,6 +1,6 @@
 // Uses the package from outside, so these tests see only what its users do.
 
-import stratify { Plan, Readable, Sampler }
+import stratify { KeyItems, Plan, Readable, Sampler }
 import ./records { Generic, HalfPublic, Opaque, Private, Public, Skipping }
 
 const plan = Plan {
@@ -38,4 +38,12 @@ test "a field that its record skips can't be chosen" {
   expect Sampler<Skipping>.new(Plan { ..plan, by: [:value("password")] }) fails :no_such_field(
     "password"
   )
+}
+
+test "a private field can be cut at edges, and can pick out key items" {
+  (high, name) = each(("200", "key items"), ("201", "100 <= amount"))
+  key_items = KeyItems { field: "amount", high }
+  var sampler = Sampler<Opaque>.new(Plan { ..plan, by: [:edges("amount", ["100"])], key_items })
+  sampler.add(Opaque.example())
+  expect sampler.strata().map(stratum => stratum.name) == [name]
 }
