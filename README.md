@@ -36,14 +36,14 @@ region = south, 0 <= amount <= 499: 12 of 4000
 estimated total: 3449035
 ```
 
-demo/main.stet is a longer example.
+demo/main.stet is a longer example, and "An audit" below has one for skewed amounts.
 
 | Call | What it does |
 |-|-|
 | `Sampler<R>.new(plan)` | Fails with a `FieldError` if a field is missing or can't be used as the plan asks. |
 | `add(record)` | Counts a record in its stratum, and may keep it. |
 | `strata()` | Returns each stratum's `labels`, `name`, `seen`, `spread`, `slots`, sampled `records` and `weight()`. |
-| `sample()` | Returns the same records in one list, each with the number of records that it stands for. It fails if there are more strata than slots, since the list would leave some out. |
+| `sample()` | Returns the same records in one list, each with the number of records that it stands for. It fails with `TooManyStrata` if there are more strata than slots, since the list would leave some out, or else with `TooManyKeyItems` if a key item has been left out. |
 | `labels_of(record)`, `seen_in(labels)` | Say which stratum a record belongs to, and how many records a stratum has seen. |
 
 You can ask for the sample at any point, and go on adding. The same seed and stream give the same sample.
@@ -51,7 +51,10 @@ You can ask for the sample at any point, and go on adding. The same seed and str
 ## Choosing fields
 - `:value(name)` makes a group for each value of a Text, Bool, Char, Date, integer or Decimal, or for each case of a variant.
 - `:bands(name, count)` cuts an integer's, Decimal's or float's range into bands of equal width. The range comes from a `where` on the field's type or on the record, such as `0 <= it < 100`, with a number or a constant at each end. Write it as a condition of its own: `where 1 <= stars <= 5, age >= 18` is read, but not if `and` joins the two. An 8-bit or 16-bit integer type is a range by itself, and an unsigned type's 0 counts as declared. Any other end has to be declared, so a plain `i32`, `u32` or `Int` fails with `no_range`.
+- `:edges(name, ["100", "500", "2000"])` cuts an integer, a Decimal or a float at edges that you list, and needs no declared range. Three edges make four bands, counted from 0: below the first, between neighbors, and from the last up. A value on an edge is in the upper band, infinities are in the outer ones, and NaN goes with the missing values.
 - `spread_of` names the number whose total or mean you want to estimate. With `none`, slots go by size alone.
+
+Edges are written as text, such as `"-0.5"`, `"1e6"` or `"{amount}"`, with no commas or underscores. That keeps an integer's or a Decimal's exact, however large, and a float's are rounded to the field's own type. A plan is refused if it has no edges, if they don't strictly rise after any rounding, or if one isn't a finite number or is finer than an integer or a Decimal field can hold.
 
 Two kinds of range aren't read as they're written, and give no error:
 - A condition that isn't a plain range, such as `it is 50..=100`, is passed over if a wider range is also declared, and the wider one is cut. Write `50 <= it <= 100` instead.
@@ -59,10 +62,60 @@ Two kinds of range aren't read as they're written, and give no error:
 
 A chosen field may be optional, and none is then a group of its own. The record's other fields can have any type. If it's declared with `type` and not `data`, add the line `pub Invoice is stratify.Readable { may read }` beside it. Your own generic code asks for `R: stratify.Readable`.
 
+## An audit
+Most invoices are small, so equal bands would put nearly all of them in the first. This plan picks its own edges, and takes every very large invoice or credit note.
+
+```stet
+import me/stratify { KeyItems, Plan, Sampler }
+
+type Usd = Decimal(2)
+
+data Invoice { number: Int, amount: Usd }
+
+fn main() {
+  var sampler = Sampler<Invoice>.new(Plan {
+    by: [:edges("amount", ["200", "1000", "5000"])],
+    key_items: KeyItems { field: "amount", low: "-50000", high: "50000" },
+    spread_of: "amount",
+    capacity: 100,
+    seed: 2027,
+  })
+
+  for number in 0..10_000 {
+    sampler.add(Invoice { number, amount: Usd(1_000_000 / (1 + number * 7919 % 10_000)) })
+  }
+
+  sampler.add(Invoice { number: 10_000, amount: -75_000 })  // A credit note.
+
+  for stratum in sampler.strata() {
+    Console.print("{stratum.name}: {stratum.records.size} of {stratum.seen}")
+  }
+
+  total = sampler.sample().sum(entry => entry.weight * F64(entry.record.amount))
+  Console.print("estimated total: {total.round()}")
+}
+```
+```
+key items: 21 of 21
+amount < 200.00: 20 of 5000
+200.00 <= amount < 1000.00: 17 of 4000
+1000.00 <= amount < 5000.00: 13 of 800
+5000.00 <= amount: 29 of 180
+estimated total: 9910311
+```
+
+`key_items` names any one numeric field, with a `high` limit, a `low` limit or both. They're written and checked as edges are, and the low one has to be below the high one. A record at or above the high one, or at or below the low one, is a *key item*. A missing value or NaN never is. Whatever their other fields hold, key items form one stratum, named "key items", whose labels are `[:key_item]`. With nothing in `by`, the rest is named "all other records".
+
+**Many key items leave few slots for the rest.** Each takes one of the same `capacity` slots, so the other strata can be left with just one record each. Nothing fails at that point, but the estimate for them is very rough. Allow for the key items that you expect on top of the sample that you want, and look at each stratum's `slots`.
+
+If the key items and the other strata together come to more than the capacity, the key items are sampled like any stratum, and weighted to match. From then on `sample()` fails with `TooManyKeyItems`, which gives their number, the capacity, and the least capacity that would have held them (`needed`). You can still read `strata()` and add records.
+
 ## How it stays fair
 A new stratum takes a slot from the stratum that Neyman allocation values least among those with one to spare, which evicts a random record. Slots go on moving in that way as sizes and spreads change.
 
 A stratum's *share by size* is the capacity, times the records seen in it, divided by all the records seen. It has a slot to spare only if, without that slot, it would still have at least one, and at least half its share by size. If none has one to spare, as can happen when the strata are more than half as many as the slots, the choice is among all that have more than one. This goes for every plan, whether or not it names a spread.
+
+Shares by size leave key items out: their number comes off the capacity, and off all the records seen. The key items give up a slot only when one is needed and no other stratum has more than one.
 
 A record that was dropped is gone, so filling a new slot at once would favor recent records. A reservoir only takes a slot when it can fill it without raising anyone's chance. That has two consequences:
 - The share of a stratum's records that's sampled never rises. Keeping half its share by size limits the harm of a flat start, but no more. A stratum whose first measurements are alike, as in a sorted stream, may still end well short of its Neyman share, and one that stays flat keeps slots that others could use. Either makes estimates less precise. If flat starts are likely, consider `spread_of: none`, which goes by size alone.
@@ -80,16 +133,18 @@ That the two add up to a fair `Sampler`, with its real random numbers, is only t
 **What's in the sample**
 - A sampled record is one that was added, and is in the sample no more often than it was added. It's reported under the labels that `labels_of` gives it, and no two strata have the same labels.
 - `sample()` has exactly the records of `strata()`, in order. Each one's weight is its stratum's `seen` divided by the number of records sampled there, which is also what `weight()` returns.
-- `sample()` fails exactly when there are more strata than slots.
+- While the key items and the other strata together number no more than the capacity, every record that's labeled a key item is in the sample, as often as it was added. Their stratum has as many records as it has seen, so each stands for one.
+- `sample()` fails exactly when they number more. If there are more strata than slots, that's the error, and otherwise it's the one for key items. Each has the right numbers.
 
 **Counts and slots**
 - Adding a record raises the count of the stratum with its labels by one, and no other. The counts add up to the number of records added.
 - A record changes no other stratum's spread, and none at all if its measurement is missing, infinite or NaN.
 - From the first record on, the slots add up to the capacity. The sample has that many records, or as many as have been added if that's fewer.
 - The first `capacity` strata each have at least one record in the sample.
-- When one of those earns a slot and none is empty, the slot comes from the stratum with the lowest Neyman score among those that have one to spare, or if none has, among those with more than one. In a tie it's the one that appeared later. That may be the same stratum. Every other stratum is left as it was.
-- Once the slots are full, and while there are at most half as many strata as slots, every stratum's sample has at least half its share by size, rounded down, after every record.
+- When one of those earns a slot and none is empty, the slot comes from the stratum with the lowest Neyman score among those that have one to spare, or if none has, among those with more than one. In a tie it's the one that appeared later. That may be the same stratum. It's the key items' only if no other has more than one. Every other stratum is left as it was.
+- Once the slots are full, and while there are at most half as many strata as slots, every stratum's sample has at least half its share by size, rounded down, after every record. With key items, this is about the other strata and the slots that the key items leave.
 - An integer or a Decimal that's inside the range that was read lies between the edges of the band that it's given. Reading the range is only tested, and has the two limits under "Choosing fields".
+- Unless its record is a key item, a value that's cut at listed edges isn't below its band's lower edge, and is below its upper one. Reading the edges, and comparing a value with one, are only tested.
 
 The proofs cover calls that return. They're checked for the record type in proved.stet, and those of equal chances for records that are numbers. They aren't run again for your own type.
 
@@ -99,4 +154,5 @@ The proofs cover calls that return. They're checked for the record type in prove
 - On one long stream whose strata show their true spreads from their first records, and whose Neyman shares are over half their shares by size, the slots come within one of Neyman's shares, whether the strata are mixed or come one after another. Other streams can end far from those shares.
 - That a stratum's weights add up to its count, to within rounding, and the bias and variance of an estimated total.
 - Reading fields and their ranges, and so giving a record its labels and its measurement. That bands are of equal width, the edges of a float's bands, and the strata's names.
+- Reading edges and limits, which plans are refused, and which records are key items.
 - That a reservoir's memory stays in proportion to its size.
