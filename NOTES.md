@@ -33,8 +33,8 @@
 - A variant is grouped by its case alone, whatever the case holds.
 - Only a record's own fields can be chosen, and not those of a record inside it.
 - A plan with nothing in `by` has one stratum, for all records that aren't key items.
-- An edge or a limit that's too large for a float field's type would round to infinity, so it's refused as not finite. So is any whose exponent doesn't fit in an Int.
+- An edge or a limit that's too large for a float field's type would round to infinity, so it's refused as not finite. So is an integer's or a Decimal's whose exponent doesn't fit in an Int.
 - Zeros at the end don't make an edge or a limit too fine, so 10.0 will do for an integer. A float's -0 and 0 are the same edge.
-- A band's name gives an edge as the field would print it. One that's beyond every integer type is given as the plan wrote it.
+- A band's name gives an edge as the field would print it. An integer's or a Decimal's that's too large for an i128, counted in the field's smallest unit, is given as the plan wrote it.
 - Infinity is at or above any high limit, and minus infinity is at or below any low one.
 - The key items' stratum takes its place among the others when its first record comes. If it's the first, the empty slots are counted with it.

@@ -14,8 +14,7 @@ pub type By = value(Text) | bands(Text, BandCount) | edges(Text, List<Text>)
 pub data KeyItems { field: Text, low: Text? = none, high: Text? = none }
 
 // Where a record falls on one field. Bands count from 0, and `missing` is for a field that's none
-// or NaN.
-// A key item has the one label `key_item`, in place of any others.
+// or NaN. A key item has the one label `key_item`, in place of any others.
 pub type Label = missing | value(Text) | band(Int) | key_item
 
 // Each case holds the field's name, and then the plan's number if one is at fault.
