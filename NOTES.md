@@ -1,7 +1,7 @@
 # Notes
 
 ## Open questions about the spec
-- Does the promise of half a share (rule 7) count only the slots that key items leave, when it asks for "at most half as many strata as slots"? It's taken to, since it can't be kept otherwise. With 20 slots, 12 key items and 8 other strata, rules 3 and 9 leave each of those one slot, however large it is.
+- Should the least outrank half a share by size (rule 7) where there aren't slots for both? The ticket doesn't name that rule, so it's kept, and "room" allows for it. With 40 slots and a least of 5, a stratum of 1,000 and seven of 5 could have 5 slots each. Instead the large one keeps 20, and the others are 15 short between them.
 
 ## Rules that must always hold
 1. Within a stratum, every record seen has the same chance of being in the sample, however often slots have moved. That goes for the key items' stratum too.
@@ -9,12 +9,19 @@
 3. While there are no more strata than slots, every stratum has at least one record in the sample.
 4. Every record seen is counted in exactly one stratum, and can only be sampled there.
 5. A stratum's weights add up to the number of records seen in it.
-6. A slot is always taken from the stratum where Neyman allocation values it least, among those with one to spare (as README.md defines that), or if none has, among those with more than one. The key items aren't among either: they give up a slot only when one is needed and no other stratum has more than one.
+6. A slot is always taken from the stratum where Neyman allocation values it least, in the first of these groups that has any:
+   - those with more than the least, and one to spare (as README.md defines that)
+   - those with more than the least, but only if the strata are too many for rule 7
+   - those with one to spare
+   - those with more than one
+
+   The key items aren't in any of them: they give up a slot only when one is needed and no other stratum has more than one.
 7. Once the slots are full, and while there are at most half as many strata as slots, every stratum's sample has at least half its share by size, rounded down, after every record. Key items are left out of this and of rule 6's shares: their stratum isn't counted, and their number comes off the capacity and off all the records seen.
 8. No band is cut from a limit of a 32-bit type that the caller didn't declare, apart from a u32's 0.
 9. While the key items and the other strata together number no more than the capacity, every key item is in the sample, with weight 1. Beyond that, the whole sample is refused.
 10. A value is always in the band that its edges give it, unless its record is a key item.
-11. A plan with neither edges nor key items gives the same sample for the same seed as it did before there were any.
+11. A plan with a least of 1, given or left out, gives the same sample for the same seed as it did before there was a least. If it has neither edges nor key items, that's also the sample that it gave before there were any.
+12. While there has been room after every record (as README.md defines that), no stratum is short: each has the plan's least in its sample, or all that it has seen if that's fewer.
 
 ## Other rules
 - A reservoir's size is its slots, full or empty. Every record is kept until the slots run out, and the empty ones are counted with the first stratum until another needs them.
@@ -38,3 +45,5 @@
 - A band's name gives an edge as the field would print it. An integer's or a Decimal's that's too large for an i128, counted in the field's smallest unit, is given as the plan wrote it.
 - Infinity is at or above any high limit, and minus infinity is at or below any low one.
 - The key items' stratum takes its place among the others when its first record comes. If it's the first, the empty slots are counted with it.
+- The key items' stratum, and one that has no slot, report how short they are as any other does. So a stratum can be short with a least of 1.
+- A short stratum doesn't make `sample()` fail.
