@@ -437,3 +437,25 @@ test "after any record, the sample has every key item or says what it would take
     }
   }
 }
+
+// A fifth of these are key items. The others are in 7 regions, whose sizes and spreads differ.
+const uneven = List.filled_by(60, at => Payment {
+  region: "{at * at % 13}",
+  amount: if at % 5 == 4 { 1000 + at } else { at % 7 * (at * at % 13) },
+})
+
+// These are the records that were sampled before a plan could have a least. The capacities run
+// from too few for the key items to enough for half shares.
+test "a seed gives the sample that it always has, with key items" {
+  (capacity, ids) = each(
+    (12, "26 1 15 36 29 54 14 49 24 31 33 30"),
+    (22, "0 40 2 42 10 4 9 14 19 24 29 34 39 44 49 54 59 5 47 45 32 48"),
+    (
+      32,
+      "13 27 40 50 11 3 36 4 9 14 19 24 29 34 39 44 49 54 59 5 57 18 21 31 47 6 58 46 45 33 17 35",
+    ),
+  )
+
+  records = by_region(uneven, capacity).strata().flat_map(stratum => stratum.records)
+  expect records.map(payment => "{payment.id}").join(" ") == ids
+}
