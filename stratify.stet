@@ -35,8 +35,9 @@ pub trait Readable = fields.Readable
 // private variant in a `pub data` record needs the line `pub Region is stratify.FieldType`.
 pub trait FieldType = fields.FieldType
 
-// Both are at least 1.
+// Each of these is at least 1.
 pub type Capacity = pool.Capacity
+pub type Least = pool.Least
 pub type BandCount = bands.BandCount
 
 pub data Plan {
@@ -52,6 +53,8 @@ pub data Plan {
   seed: Int,
   // These records form a stratum of their own, and each takes a slot while there's room.
   key_items: KeyItems? = none,
+  // Where there's room, each stratum's sample has this many records, or all if it has seen fewer.
+  least: Least = 1,
 }
 
 pub data Stratum<R: Owned> {
@@ -66,6 +69,8 @@ pub data Stratum<R: Owned> {
   slots: Int,
   // Their order isn't random, so the first few aren't a fair sample by themselves.
   records: List<R>,
+  // How many more records it would take to have the plan's least, or all of them if that's fewer.
+  short: Size = 0,
 }
 
 // How many records each sampled one stands for, or none if the stratum has no slot.
@@ -118,7 +123,7 @@ pub fn Sampler.new<R: Owned + Readable>(plan: Plan) -> Sampler<R> fails FieldErr
   Sampler {
     grouping: Grouping<R>.new(plan.by, plan.spread_of, plan.key_items),
     names: Map(),
-    pool: Pool.new(plan.capacity),
+    pool: Pool.new(plan.capacity, plan.least),
     rng: random.new(plan.seed),
   }
 }
@@ -265,6 +270,7 @@ pub fn Sampler.strata<R: Owned + Copy>(self) -> List<Stratum<R>> {
       spread: stratum.spread.deviation,
       slots: stratum.size() + if at == 0 { empty_slots } else { 0 },
       records: stratum.reservoir.sample(edit rng),
+      short: max(min(@pool.least, stratum.seen()) - stratum.size(), 0),
     })
   }
 

@@ -459,3 +459,36 @@ test "a seed gives the sample that it always has, with key items" {
   records = by_region(uneven, capacity).strata().flat_map(stratum => stratum.records)
   expect records.map(payment => "{payment.id}").join(" ") == ids
 }
+
+fn with_least(payments: [Payment], plan: Plan, least: Least) -> Sampler<Payment> {
+  var sampler = Sampler<Payment>.new(Plan { ..plan, least })
+  for id, payment in payments { sampler.add(Payment { ..payment, id }) }
+  sampler
+}
+
+fn regions_plan(capacity: Capacity, seed: Int = 1) -> Plan {
+  Plan { by: [:value("region")], spread_of: "amount", capacity, seed }
+}
+
+fn shortfalls(sampler: Sampler<Payment>) -> List<Size> {
+  sampler.strata().map(stratum => stratum.short)
+}
+
+test "a least that's over the capacity is accepted, and the stratum says how short it is" {
+  plan = Plan { by: [], spread_of: "amount", capacity: 3, seed: each(1..=3) }
+  (seen, sampled, short) = each((2, 2, 0), (4, 3, 1), (10, 3, 2))
+  sampler = with_least(one_to(seen, "a"), plan, 5)
+  expect sampler.strata().map(stratum => (stratum.records.size, stratum.short))
+    == [(sampled, short)]
+  expect sampler.sample().map(entry => entry.record) == sampler.strata()[0].records
+  expect shortfalls(with_least(one_to(seen, "a"), plan, Int.max_value())) == [seen - sampled]
+}
+
+test "the key items, and a stratum that has no slot, can be short too" {
+  plan = Plan { ..regions_plan(2), key_items: KeyItems { field: "amount", high: "1000" } }
+  payments = thousands(4) + one_to(2, "a") + one_to(9, "b")
+  expect shortfalls(with_least(payments, plan, 3)) == [2, 1, 3]
+  expect shortfalls(with_least(payments, plan, 1)) == [0, 0, 1]
+}
+
+expect Least.of(0) is none and Least.of(1) == 1 and regions_plan(1).least == 1

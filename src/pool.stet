@@ -15,6 +15,7 @@ import ./ranking { Cost, gives_way }
 import ./reservoir { Counts, Reservoir }
 
 pub type Capacity = Int where it >= 1
+pub type Least = Int where it >= 1
 
 pub data Stratum<T: Owned> { reservoir: Reservoir<T>, spread: Spread, is_key: Bool }
 
@@ -32,6 +33,7 @@ fn Stratum.wait(self, load: Load) -> FiniteLoad? {
 // A stratum is known by its position, which is the order in which it appeared.
 pub type Pool<T: Owned> {
   pub readonly capacity: Capacity,
+  pub readonly least: Least,
   pub readonly seen: Size,
   pub readonly strata: List<Stratum<T>>,
   // The position of the key items' stratum, once there is one.
@@ -74,10 +76,11 @@ fn shared_load(capacity: Capacity, seen: Size, key_items: Size) -> Load {
 
 pub fn other_strata(strata: Size, key: Size?) -> Int { strata - Int(key is not none) }
 
-pub fn Pool.new(capacity: Capacity) -> Pool<T> {
-  claim result.capacity == capacity and result.seen == 0 and result.strata.is_empty()
+pub fn Pool.new(capacity: Capacity, least: Least = 1) -> Pool<T> {
+  claim result.capacity == capacity and result.least == least
+  claim result.seen == 0 and result.strata.is_empty()
 
-  Pool { capacity, seen: 0, strata: [], key: none, key_items: 0, donors: Donors.new() }
+  Pool { capacity, least, seen: 0, strata: [], key: none, key_items: 0, donors: Donors.new() }
 }
 
 // Adds a record to a stratum, or to a new one if `position` is just past the last.
@@ -96,7 +99,7 @@ pub fn Pool.add(
   require if is_key { position == (@key else @strata.size) } else { @key != position }
   claim @key == if is_key { some(position) } else { old @key }
   claim @key_items == old @key_items + Int(is_key)
-  claim @capacity == old @capacity and @seen == old @seen + 1
+  claim @capacity == old @capacity and @least == old @least and @seen == old @seen + 1
   claim @strata.size == max(old @strata.size, position + 1)
   claim every at, stratum in @strata {
     stratum.seen() == seen_at(old @strata, at) + if at == position { 1 } else { 0 }
