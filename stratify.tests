@@ -358,14 +358,14 @@ test "with more strata than slots, the key items count as one stratum" {
   expect sampler.sample() fails TooManyStrata { strata: 3, capacity: 2 }
 }
 
-test "an audit has bands at its own edges, and every large amount" {
-  payments = List.filled_by(10_000, at => Payment {
-    region: "a",
-    amount: 1_000_000 / (1 + 7919 * at % 10_000),
-  })
+const skewed = List.filled_by(10_000, at => Payment {
+  region: "a",
+  amount: 1_000_000 / (1 + 7919 * at % 10_000),
+})
 
+test "an audit has bands at its own edges, and every large amount" {
   by: List<By> = [:edges("amount", ["200", "1000", "5000"])]
-  sampler = audited(payments, by, KeyItems { field: "amount", high: "50000" }, 100, each(1..=3))
+  sampler = audited(skewed, by, KeyItems { field: "amount", high: "50000" }, 100, each(1..=3))
   expect summary(sampler).sorted() == [
     "1000 <= amount < 5000: 13 of 800",
     "200 <= amount < 1000: 17 of 4000",
@@ -492,3 +492,81 @@ test "the key items, and a stratum that has no slot, can be short too" {
 }
 
 expect Least.of(0) is none and Least.of(1) == 1 and regions_plan(1).least == 1
+
+test "a stratum with no spread has the least, whether it comes first or last" {
+  plan = regions_plan(40, each(1..=3))
+  sales = one_to(1000, "sales")
+  payments = each(sales + fees[..20], fees[..20] + sales)
+  expect summary(with_least(payments, plan, plan.least)).sorted()
+    == ["region = fees: 1 of 20", "region = sales: 39 of 1000"]
+
+  sampler = with_least(payments, plan, 5)
+  expect summary(sampler).sorted() == ["region = fees: 5 of 20", "region = sales: 35 of 1000"]
+  expect sampler.sample().count(entry => entry.record.region == "fees" and entry.weight == 4.0) == 5
+  expect shortfalls(sampler) == [0, 0]
+}
+
+test "a stratum that has seen fewer than the least has them all" {
+  sampler = with_least(one_to(1000, "sales") + fees[..3], regions_plan(40, each(1..=3)), 5)
+  expect summary(sampler) == ["region = sales: 37 of 1000", "region = fees: 3 of 3"]
+  expect sampler.sample()[37..].map(entry => (entry.record.id, entry.weight))
+    == [(1000, 1.0), (1001, 1.0), (1002, 1.0)]
+  expect shortfalls(sampler) == [0, 0]
+}
+
+test "key items take their slots from a stratum that has more than the least" {
+  key_items = KeyItems { field: "amount", high: "5000" }
+  large = List.filled(6, Payment { region: "sales", amount: 5000 })
+  plan = Plan { ..regions_plan(40, each(1..=3)), key_items }
+  sampler = with_least(one_to(1000, "sales") + fees[..20] + large, plan, 5)
+  expect summary(sampler)
+    == ["region = sales: 29 of 1000", "region = fees: 5 of 20", "key items: 6 of 6"]
+  expect shortfalls(sampler) == [0, 0, 0]
+}
+
+test "the least holds with no field to measure" {
+  plan = Plan { ..regions_plan(50, each(1..=3)), spread_of: none }
+  (least, slots) = each((1, [46, 3, 1]), (4, [42, 4, 4]))
+  sampler = with_least(one_to(900, "a") + one_to(80, "b") + one_to(20, "c"), plan, least)
+  expect sampler.strata().map(stratum => stratum.slots) == slots
+  expect shortfalls(sampler) == [0, 0, 0]
+}
+
+test "an audit's smallest band is brought up to the least" {
+  plan = Plan {
+    ..regions_plan(100, each(1..=3)),
+    by: [:edges("amount", ["200", "1000", "5000", "20000"])],
+    key_items: KeyItems { field: "amount", high: "50000" },
+  }
+
+  (least, slots) = each((plan.least, [21, 20, 19, 14, 6]), (10, [21, 18, 18, 13, 10]))
+  sampler = with_least(skewed, plan, least)
+  expect summary(sampler).sorted() == [
+    "1000 <= amount < 5000: {slots[2]} of 800",
+    "200 <= amount < 1000: {slots[1]} of 4000",
+    "20000 <= amount: {slots[4]} of 30",
+    "5000 <= amount < 20000: {slots[3]} of 150",
+    "amount < 200: {slots[0]} of 5000",
+    "key items: 20 of 20",
+  ]
+
+  expect shortfalls(sampler) == [0; 6]
+}
+
+// So many regions, each with the amounts from 1 to `size`.
+fn small_regions(count: Size, size: Size) -> List<Payment> {
+  List.filled_by(count, at => one_to(size, "{at}")).flat_map(region => region)
+}
+
+test "half a share by size comes before the least, if there aren't slots for both" {
+  sampler = with_least(one_to(1000, "a") + small_regions(7, 5), regions_plan(40), 5)
+  expect sampler.strata()[0].slots == 20 and shortfalls(sampler).sum() == 15
+  expect sampler.strata()[1..].all(stratum => stratum.slots + stratum.short == 5)
+}
+
+test "the least comes first once the strata are too many to be promised half their shares" {
+  (singles, first, last) = each((8, 10, 2), (9, 8, 3))
+  payments = one_to(1000, "a") + small_regions(singles, 1) + one_to(3, "b")
+  expect with_least(payments, regions_plan(20), 3).strata().map(stratum => stratum.slots)
+    == [first] + List.filled(singles, 1) + [last]
+}

@@ -8,10 +8,10 @@ part proofs/fixed_sizes, proofs/half_share
 
 import random
 import ./dice { Dice }
-import ./donors { Donors, falls_short, wait_holds, wait_to_spare }
+import ./donors { Donors, Rank, Stake, falls_short, wait_holds, wait_to_spare }
 import ./load { FiniteLoad, Load }
-import ./neyman { Loss, Spread, loss_of_slot }
-import ./ranking { Cost, gives_way }
+import ./neyman { Spread, loss_of_slot }
+import ./ranking { gives_way }
 import ./reservoir { Counts, Reservoir }
 
 pub type Capacity = Int where it >= 1
@@ -22,8 +22,10 @@ pub data Stratum<T: Owned> { reservoir: Reservoir<T>, spread: Spread, is_key: Bo
 pub fn Stratum.seen(self) -> Size { @reservoir.seen }
 pub fn Stratum.size(self) -> Size { @reservoir.size() }
 
-fn Stratum.loss(self) -> Loss? {
-  if @is_key { none } else { loss_of_slot(@seen(), @spread.deviation, @size()) }
+fn Stratum.stake(self, least: Least) -> Stake? {
+  if @is_key { return none }
+  loss = try loss_of_slot(@seen(), @spread.deviation, @size())
+  Stake { loss, is_above_least: @size() > least }
 }
 
 fn Stratum.wait(self, load: Load) -> FiniteLoad? {
@@ -55,7 +57,7 @@ pub type Pool<T: Owned> {
   }
   claim @strata.size <= @seen
     and @key_items <= @seen
-    and is_ranked(@strata, @donors, shared_load(@capacity, @seen, @key_items))
+    and is_ranked(@strata, @donors, @least, shared_load(@capacity, @seen, @key_items))
   claim if 2 * other_strata(@strata.size, @key) <= @capacity - @key_items {
     every stratum in @strata {
       stratum.is_key
@@ -76,7 +78,7 @@ fn shared_load(capacity: Capacity, seen: Size, key_items: Size) -> Load {
 
 pub fn other_strata(strata: Size, key: Size?) -> Int { strata - Int(key is not none) }
 
-pub fn Pool.new(capacity: Capacity, least: Least = 1) -> Pool<T> {
+pub fn Pool.new(capacity: Capacity, least: Least) -> Pool<T> {
   claim result.capacity == capacity and result.least == least
   claim result.seen == 0 and result.strata.is_empty()
 
@@ -161,14 +163,14 @@ pub fn Pool.add(
   size_before = @strata[position].size()
   @strata[position].spread = @strata[position].spread.including(measurement)
   @strata[position].reservoir.offer(record, edit dice)
-  @donors.set(position, @strata[position].loss(), @strata[position].wait(load))
+  @donors.set(position, @strata[position].stake(@least), @strata[position].wait(load))
   if @seen <= @capacity or @strata[position].size() == size_before { return }
 
   // Once there's a stratum for every slot, a newcomer could only get one by emptying another.
   donor = if position >= @capacity {
     position
   } else {
-    cheapest_donor(@strata, @donors, @key, load)
+    cheapest_donor(@strata, @donors, @key, @least, load)
   }
 
   spec grown = @strata
@@ -177,15 +179,26 @@ pub fn Pool.add(
   }
 
   @strata[donor].reservoir.evict(edit dice)
-  @donors.set(donor, @strata[donor].loss(), @strata[donor].wait(load))
-  prove every at, stratum in grown { @cost_at(at, stratum.size()) == stratum.cost(load) }
+  @donors.set(donor, @strata[donor].stake(@least), @strata[donor].wait(load))
+  spec promises_half = 2 * other_strata(@strata.size, @key) <= load.slots
+  prove every at, stratum in grown {
+    @rank_at(at, stratum.size()) == stratum.rank(@least, load, promises_half)
+  }
+
   prove every at in 0..@strata.size { @is_donor(old @strata, position, at) == (at == donor) }
 }
 
-fn cheapest_donor<T: Owned>(strata: [Stratum<T>], donors: Donors, key: Size?, load: Load) -> Size {
+fn cheapest_donor<T: Owned>(
+  strata: [Stratum<T>],
+  donors: Donors,
+  key: Size?,
+  least: Least,
+  load: Load,
+) -> Size {
   spec key_items = seen_at(strata, key else -1)
+  spec are_few = 2 * other_strata(strata.size, key) <= load.slots
 
-  proved require is_ranked(strata, donors, load)
+  proved require is_ranked(strata, donors, least, load)
   proved require every at, stratum in strata { stratum.is_key == (key == at) }
   proved require if key is some(at) { at < strata.size }
   proved require strata.sum(stratum => stratum.seen()) == load.records + key_items
@@ -194,32 +207,42 @@ fn cheapest_donor<T: Owned>(strata: [Stratum<T>], donors: Donors, key: Size?, lo
   claim result < strata.size and strata[result].size() >= 2
   claim key != result or every at, stratum in strata { at == result or stratum.size() <= 1 }
   claim key != result or other_strata(strata.size, key) > load.slots
-  claim 2 * other_strata(strata.size, key) > load.slots
-    or not falls_short(strata[result].seen(), strata[result].size(), load)
+  claim if are_few {
+    not falls_short(strata[result].seen(), strata[result].size(), load)
+  }
+
   claim every at, stratum in strata {
-    if stratum.cost(load) is some(cost) {
-      strata[result].cost(load) is some(least) and gives_way(least, result, cost, at)
+    if stratum.rank(least, load, are_few) is some(rank) {
+      strata[result].rank(least, load, are_few) is some(lowest)
+        and gives_way(lowest, result, rank, at)
     }
   }
 
-  donor =
-    donors.cheapest() else key else panic("with more records than strata, one has several slots")
+  promises_half = 2 * other_strata(strata.size, key) <= load.slots
+  donor = donors.cheapest(promises_half)
+    else key
+    else panic("with more records than strata, one has several slots")
   proof if key == donor {
     no_surplus_if_one_each(strata, donor)
-  } else if falls_short(strata[donor].seen(), strata[donor].size(), load) {
+  } else if promises_half and falls_short(strata[donor].seen(), strata[donor].size(), load) {
     many_strata_if_none_spare(strata, key, load)
   }
 
   donor
 }
 
-spec fn Stratum.cost(self, load: Load) -> Cost? {
-  (falls_short(@seen(), @size(), load), try @loss())
+spec fn Stratum.rank(self, least: Least, load: Load, promises_half: Bool) -> Rank? {
+  (try @stake(least)).rank(falls_short(@seen(), @size(), load), promises_half)
 }
 
-spec fn is_ranked<T: Owned>(strata: [Stratum<T>], donors: Donors, load: Load) -> Bool {
+spec fn is_ranked<T: Owned>(
+  strata: [Stratum<T>],
+  donors: Donors,
+  least: Least,
+  load: Load,
+) -> Bool {
   donors.waits.levels.size == strata.size and every at, stratum in strata {
-    donors.loss(at) == stratum.loss() and donors.waits.levels[at] == stratum.wait(load)
+    donors.stake(at) == stratum.stake(least) and donors.waits.levels[at] == stratum.wait(load)
   }
 }
 
@@ -244,7 +267,7 @@ spec fn wanted<T: Owned>(strata: [Stratum<T>], position: Int, at: Int) -> Counts
   if at == position { counts_at(strata, at).after_offer() } else { counts_at(strata, at) }
 }
 
-// Whether it would cost the stratum `at` least to give up one of the slots that it wants, going by
+// Whether the stratum `at` is the first in line to give up one of the slots that it wants, going by
 // the counts and spreads that include the new record. The key items only do if no other wants more
 // than one.
 spec fn Pool.is_donor(self, before: [Stratum<T>], position: Int, at: Int) -> Bool {
@@ -255,18 +278,20 @@ spec fn Pool.is_donor(self, before: [Stratum<T>], position: Int, at: Int) -> Boo
     }
   }
 
-  least = @cost_at(at, wanted(before, position, at).size) else return false
+  lowest = @rank_at(at, wanted(before, position, at).size) else return false
   every other in 0..@strata.size {
-    if @cost_at(other, wanted(before, position, other).size) is some(cost) {
-      gives_way(least, at, cost, other)
+    if @rank_at(other, wanted(before, position, other).size) is some(rank) {
+      gives_way(lowest, at, rank, other)
     }
   }
 }
 
-spec fn Pool.cost_at(self, at: Int, slots: Int) -> Cost? {
+spec fn Pool.rank_at(self, at: Int, slots: Int) -> Rank? {
   if @key == at { return none }
   stratum = try @strata.get(at)
   loss = try loss_of_slot(stratum.seen(), stratum.spread.deviation, try Size.of(slots))
   load = Load { records: @seen - @key_items, slots: @capacity - @key_items }
-  (falls_short(stratum.seen(), slots, load), loss)
+  has_none_spare = falls_short(stratum.seen(), slots, load)
+  promises_half = 2 * other_strata(@strata.size, @key) <= load.slots
+  (promises_half and has_none_spare, slots <= @least, (has_none_spare, loss))
 }

@@ -4,8 +4,8 @@ import ./outcomes { EveryOutcome }
 data Arrival { stratum: Size, measurement: F64, is_key: Bool = false }
 
 // Each record is its own place in the stream.
-fn fill(capacity: Capacity, stream: [Arrival], edit dice: any Dice) -> Pool<Int> {
-  var pool = Pool<Int>.new(capacity)
+fn fill(capacity: Capacity, stream: [Arrival], edit dice: any Dice, least: Least = 1) -> Pool<Int> {
+  var pool = Pool<Int>.new(capacity, least)
   for id, arrival in stream {
     pool.add(arrival.stratum, arrival.is_key, id, arrival.measurement, edit dice)
   }
@@ -13,9 +13,14 @@ fn fill(capacity: Capacity, stream: [Arrival], edit dice: any Dice) -> Pool<Int>
   pool
 }
 
-fn sizes_after(capacity: Capacity, stream: [Arrival], seed: Int = 1) -> List<Int> {
+fn sizes_after(
+  capacity: Capacity,
+  stream: [Arrival],
+  seed: Int = 1,
+  least: Least = 1,
+) -> List<Int> {
   var rng = random.new(seed)
-  fill(capacity, stream, edit rng).strata.map(stratum => Int(stratum.size()))
+  fill(capacity, stream, edit rng, least).strata.map(stratum => Int(stratum.size()))
 }
 
 // Reads a stream such as "a1 b5", where a letter is a stratum and a number is a measurement. A
@@ -62,15 +67,16 @@ test "every record has the same chance as the rest of its stratum, through every
   )
 
   stream = stream_of(text)
+  least = each(1, 2)
   var dice = EveryOutcome.new(), chances = List.filled(stream.size, 0.0)
   loop {
-    pool = fill(capacity, stream, edit dice)
+    pool = fill(capacity, stream, edit dice, least)
     sampled = pool.strata.flat_map(stratum => stratum.reservoir.sample(edit dice))
     for id in sampled { chances[id] += dice.likelihood }
     if not dice.advance() { break }
   }
 
-  sizes = sizes_after(capacity, stream)
+  sizes = sizes_after(capacity, stream, least: least)
   for id, arrival in stream {
     seen = stream.count(other => other.stratum == arrival.stratum)
     expect (chances[id] - F64(sizes[arrival.stratum]) / F64(seen)).abs() < 1e-10
@@ -79,8 +85,8 @@ test "every record has the same chance as the rest of its stratum, through every
 
 test "the dice have no say in the reservoirs' sizes" (pairs: List<(u8, i8)>, seed: Int) {
   stream = numbered(pairs, 4)
-  capacity = each(1, 3, 7)
-  expect sizes_after(capacity, stream, seed) == sizes_after(capacity, stream)
+  (capacity, least) = (each(1, 3, 7), each(1, 2))
+  expect sizes_after(capacity, stream, seed, least) == sizes_after(capacity, stream, 1, least)
 }
 
 // The textbook's variance of an estimated total, less a term that no allocation changes.
@@ -192,11 +198,12 @@ test "no stratum ever has less than half its share by size" (
   stretches: Stretches,
   extra: Slots,
   key: Few,
+  more: Few,
 ) {
   stream = with_key(stream_from(stretches), each(none, key % 4))
   strata = Set.of(stream.filter(arrival => not arrival.is_key).map(arrival => arrival.stratum)).size
   capacity = max(2 * strata, 1) + stream.count(arrival => arrival.is_key) + each(0, extra)
-  var pool = Pool<Int>.new(capacity), rng = random.new(1)
+  var pool = Pool<Int>.new(capacity, each(1, 2 + more)), rng = random.new(1)
   for id, arrival in stream {
     pool.add(arrival.stratum, arrival.is_key, id, arrival.measurement, edit rng)
     if pool.seen < capacity { continue }
@@ -224,7 +231,7 @@ data Modeled {
 
 fn Modeled.slots(self) -> Size { @seen * @kept / @out_of }
 
-fn add_to_model(edit model: List<Modeled>, capacity: Capacity, arrival: Arrival) {
+fn add_to_model(edit model: List<Modeled>, capacity: Capacity, least: Least, arrival: Arrival) {
   if arrival.stratum == model.size { model.push(Modeled { is_key: arrival.is_key }) }
   model[arrival.stratum].seen += 1
   model[arrival.stratum].spread = model[arrival.stratum].spread.including(arrival.measurement)
@@ -240,7 +247,15 @@ fn add_to_model(edit model: List<Modeled>, capacity: Capacity, arrival: Arrival)
     F64(model[at].slots() - 1) >= share / 2.0
   })
 
-  candidates = if with_spare.is_empty() { with_several } else { with_spare }
+  above_least = with_several.filter(at => model[at].slots() > least)
+  promises_half = 2 * model.count(stratum => not stratum.is_key) <= capacity - key_items
+  groups = [
+    above_least.filter(at => with_spare.has(at)),
+    if promises_half { List<Int>() } else { above_least },
+    with_spare,
+  ]
+
+  candidates = groups.first_where(group => not group.is_empty()) else with_several
   cheapest = candidates.min_by(at => {
     loss = loss_of_slot(model[at].seen, model[at].spread.deviation, model[at].slots())
     (loss else panic("it has several slots"), -at)
@@ -252,17 +267,23 @@ fn add_to_model(edit model: List<Modeled>, capacity: Capacity, arrival: Arrival)
   donor.out_of = donor.seen
 }
 
-test "the slots are the model's after every record" (stretches: Stretches, slots: Slots, key: Few) {
+test "the slots are the model's after every record" (
+  stretches: Stretches,
+  slots: Slots,
+  key: Few,
+  more: Few,
+) {
   stream = with_key(stream_from(stretches), each(none, key % 4))
   strata = Set.of(stream.map(arrival => arrival.stratum)).size
 
   // With few more slots than strata, there are times when none has one to spare.
   key_items = stream.count(arrival => arrival.is_key)
   capacity = each(slots, strata + 1 + slots / 10, key_items + slots)
-  var pool = Pool<Int>.new(capacity), model = List<Modeled>(), rng = random.new(1)
+  least = each(1, 2, 3 + more)
+  var pool = Pool<Int>.new(capacity, least), model = List<Modeled>(), rng = random.new(1)
   for id, arrival in stream {
     pool.add(arrival.stratum, arrival.is_key, id, arrival.measurement, edit rng)
-    add_to_model(edit model, capacity, arrival)
+    add_to_model(edit model, capacity, least, arrival)
     expect pool.strata.map(stratum => stratum.size()) == model.map(stratum => stratum.slots())
   }
 }

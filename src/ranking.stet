@@ -10,6 +10,8 @@ pub type Cost = (Bool, Loss)
 // Of two strata with the same cost, the one that appeared later gives way.
 pub data Donor { position: Size, cost: Cost }
 
+pub fn Donor.has_spare(self) -> Bool { not @cost.0 }
+
 // The strata form a binary tree, in which 2i + 1 and 2i + 2 are below i. `cheapest[i]` is the best
 // donor among i and all that's below it.
 pub type Ranking { pub readonly costs: List<Cost?>, cheapest: List<Donor?> }
@@ -31,6 +33,7 @@ pub fn Ranking.set(edit self, position: Size, cost: Cost?) {
   claim @costs.size == old @costs.size and @costs[position] == cost
   claim every at in 0..@costs.size { at == position or @costs[at] == (old @costs)[at] }
 
+  if @costs[position] == cost { return }
   @costs[position] = cost
   var at = position
   loop {
@@ -84,7 +87,12 @@ fn cheaper(first: Donor?, second: Donor?) -> Donor? {
 }
 
 // Whether the stratum at `position` should give up a slot no later than the one at `other`.
-pub spec fn gives_way(cost: Cost, position: Int, other_cost: Cost, other: Int) -> Bool {
+pub spec fn gives_way<C: Exact + Ordered>(
+  cost: C,
+  position: Int,
+  other_cost: C,
+  other: Int,
+) -> Bool {
   cost < other_cost or (cost == other_cost and position >= other)
 }
 

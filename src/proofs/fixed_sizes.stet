@@ -9,13 +9,14 @@ pub data Entry { position: Size, is_key: Bool, measurement: F64? }
 // Gives two pools the same stream, with different seeds.
 pub fn fill_twice(
   capacity: Capacity,
+  least: Least,
   stream: [Entry],
   seeds: (Int, Int),
 ) -> (Pool<Int>, Pool<Int>) {
   claim have_same_counts(result.0, result.1) and result.0.seen == stream.size
 
-  var first = Pool<Int>.new(capacity), first_rng = random.new(seeds.0)
-  var second = Pool<Int>.new(capacity), second_rng = random.new(seeds.1)
+  var first = Pool<Int>.new(capacity, least), first_rng = random.new(seeds.0)
+  var second = Pool<Int>.new(capacity, least), second_rng = random.new(seeds.1)
   for id, entry in stream {
     invariant have_same_counts(first, second) and first.seen == id
 
@@ -39,8 +40,8 @@ pub fn fill_twice(
     }
 
     prove every at in 0..first.strata.size {
-      first.cost_at(at, wanted(first_before, position, at).size)
-        == second.cost_at(at, wanted(second_before, position, at).size)
+      first.rank_at(at, wanted(first_before, position, at).size)
+        == second.rank_at(at, wanted(second_before, position, at).size)
     }
 
     prove every at in 0..first.strata.size {
@@ -53,6 +54,7 @@ pub fn fill_twice(
 
 spec fn have_same_counts(first: Pool<Int>, second: Pool<Int>) -> Bool {
   first.capacity == second.capacity
+    and first.least == second.least
     and first.seen == second.seen
     and first.key == second.key
     and first.strata.size == second.strata.size
