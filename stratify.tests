@@ -570,3 +570,37 @@ test "the least comes first once the strata are too many to be promised half the
   expect with_least(payments, regions_plan(20), 3).strata().map(stratum => stratum.slots)
     == [first] + List.filled(singles, 1) + [last]
 }
+
+// Half of a's share is 9.8 before its last records come. If it had been left 9 slots then, it
+// couldn't fairly have had a tenth in time.
+test "room allows for half a share rounded up, since the stratum may go on growing" {
+  var sampler = with_least(one_to(100, "a") + small_regions(4, 26), regions_plan(40), 8)
+  for payment in one_to(5, "a") { sampler.add(payment) }
+  expect sampler.strata()[0].slots == 40 * 105 / (2 * 209)
+}
+
+test "a stratum that was left short doesn't get its records back when there's room again" {
+  var sampler = with_least(one_to(1000, "a") + small_regions(5, 5), regions_plan(40), 5)
+  before = shortfalls(sampler)
+  expect before.sum() == 5
+
+  // The two large strata now need 10 slots each, and the four small ones 5.
+  for payment in one_to(1000, "0") { sampler.add(payment) }
+  expect shortfalls(sampler) == before
+}
+
+test "over many seeds, each record of a stratum that's kept at the least is sampled equally often" {
+  runs = 2000
+  var times_sampled = List.filled(120, 0)
+  for seed in 0..runs {
+    for entry in with_least(rising + fees[..20], regions_plan(20, seed), 5).sample() {
+      times_sampled[entry.record.id] += 1
+    }
+  }
+
+  for id, times in times_sampled {
+    chance = if id < 100 { 0.15 } else { 0.25 }
+    expect (F64(times) - F64(runs) * chance).abs()
+      < 4.5 * (F64(runs) * chance * (1.0 - chance)).sqrt()
+  }
+}

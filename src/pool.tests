@@ -287,3 +287,41 @@ test "the slots are the model's after every record" (
     expect pool.strata.map(stratum => stratum.size()) == model.map(stratum => stratum.slots())
   }
 }
+
+// Room as README.md defines it, from the strata's counts alone.
+fn is_roomy(strata: [Stratum<Int>], capacity: Capacity, least: Least) -> Bool {
+  counts = strata.filter(stratum => not stratum.is_key).map(stratum => Int(stratum.seen()))
+  slots = capacity - (strata.sum(stratum => stratum.seen()) - counts.sum())
+  slots >= counts.sum(seen => {
+    half_share = if 2 * counts.size <= slots {
+      (slots * seen).ceil_div(2 * counts.sum())
+    } else {
+      0
+    }
+
+    max(min(least, seen), half_share)
+  })
+}
+
+test "no stratum is short while there has been room" (
+  stretches: Stretches,
+  extra: Slots,
+  key: Few,
+) {
+  stream = with_key(stream_from(stretches), each(none, key % 4))
+  strata = Set.of(stream.filter(arrival => not arrival.is_key).map(arrival => arrival.stratum)).size
+  key_items = stream.count(arrival => arrival.is_key)
+  least = each(1, 2, 5)
+  ample = 2 * least * strata + key_items
+  capacity = max(each(extra, least * strata + key_items + extra / 10, ample), 1)
+  var pool = Pool<Int>.new(capacity, least), rng = random.new(1)
+  for id, arrival in stream {
+    pool.add(arrival.stratum, arrival.is_key, id, arrival.measurement, edit rng)
+    if not is_roomy(pool.strata, capacity, least) {
+      expect capacity < ample
+      return
+    }
+
+    expect pool.strata.all(stratum => stratum.size() >= min(least, stratum.seen()))
+  }
+}
