@@ -119,6 +119,7 @@ pub type Sampler<R: Owned> {
 
 pub fn Sampler.new<R: Owned + Readable>(plan: Plan) -> Sampler<R> fails FieldError {
   claim if succeeds { result.capacity() == plan.capacity and result.seen() == 0 }
+  claim if succeeds { result.least() == plan.least and result.none_is_short() }
 
   Sampler {
     grouping: Grouping<R>.new(plan.by, plan.spread_of, plan.key_items),
@@ -145,6 +146,13 @@ spec fn Sampler.other_strata(self) -> Int { @names.size - Int(@seen_in([:key_ite
 pub spec fn Sampler.key_items_fit(self) -> Bool {
   @seen_in([:key_item]) + @other_strata() <= @capacity()
 }
+
+pub spec fn Sampler.least(self) -> Least { @pool.least }
+
+// Whether there's room for the least just now, as src/proofs/room.stet defines that.
+pub spec fn Sampler.has_room(self) -> Bool { @pool.has_room() }
+
+pub spec fn Sampler.none_is_short(self) -> Bool { @pool.none_is_short() }
 
 spec fn Sampler.spread_in(self, labels: [Label]) -> Spread {
   if @names.position(labels) is some(at) { @pool.strata[at].spread } else { Spread.new() }
@@ -176,7 +184,8 @@ pub fn Sampler.add<R: Owned + Readable>(edit self, take record: R) {
     )
   }
 
-  claim identical(@grouping, old @grouping)
+  claim identical(@grouping, old @grouping) and @least() == (old self).least()
+  claim if (old self).none_is_short() and @has_room() { @none_is_short() }
   claim every labels: List<Label> {
     every other: R {
       @copies_in(labels, other)
@@ -239,6 +248,15 @@ pub fn Sampler.strata<R: Owned + Copy>(self) -> List<Stratum<R>> {
         or stratum.records.size
           >= (@capacity() - key_items) * stratum.seen / (2 * (@seen() - key_items))
     }
+  }
+
+  claim every stratum in result {
+    stratum.short == max(min(@least(), stratum.seen) - stratum.records.size, 0)
+  }
+
+  // With slots for twice the least of each other stratum, there has always been room.
+  claim if @none_is_short() or 2 * @least() * others <= @capacity() - key_items {
+    every stratum in result { stratum.short == 0 }
   }
 
   claim result.all_distinct(stratum => stratum.labels)

@@ -4,7 +4,7 @@
 // If that takes the pool over its capacity, donors.stet says who gives up a slot. The key items
 // aren't ranked there, and only give one up if no other stratum can.
 
-part proofs/fixed_sizes, proofs/half_share
+part proofs/fixed_sizes, proofs/half_share, proofs/room
 
 import random
 import ./dice { Dice }
@@ -68,6 +68,9 @@ pub type Pool<T: Owned> {
   claim if @key is some(at) and @key_items + other_strata(@strata.size, @key) <= @capacity {
     @strata[at].size() == @key_items
   }
+  claim if 2 * @least * other_strata(@strata.size, @key) <= @capacity - @key_items {
+    every stratum in @strata { stratum.size() >= min(@least, stratum.seen()) }
+  }
 
 // The records and slots that shares by size are worked out from, which leave key items out.
 fn shared_load(capacity: Capacity, seen: Size, key_items: Size) -> Load {
@@ -129,6 +132,8 @@ pub fn Pool.add(
         == copies_at(old @strata, at, other) + Int(is_key and identical(other, record))
     }
   }
+
+  claim if (old self).none_is_short() and @has_room() { @none_is_short() }
 
   // Only this stratum may gain a slot, and only the donor gives one up.
   claim every at, stratum in @strata {
@@ -207,6 +212,11 @@ fn cheapest_donor<T: Owned>(
   claim result < strata.size and strata[result].size() >= 2
   claim key != result or every at, stratum in strata { at == result or stratum.size() <= 1 }
   claim key != result or other_strata(strata.size, key) > load.slots
+  claim if fits(strata, key, least, load)
+      or 2 * least * other_strata(strata.size, key) <= load.slots {
+    key != result and strata[result].size() > least
+  }
+
   claim if are_few {
     not falls_short(strata[result].seen(), strata[result].size(), load)
   }
@@ -226,6 +236,14 @@ fn cheapest_donor<T: Owned>(
     no_surplus_if_one_each(strata, donor)
   } else if promises_half and falls_short(strata[donor].seen(), strata[donor].size(), load) {
     many_strata_if_none_spare(strata, key, load)
+  }
+
+  proof if 2 * least * other_strata(strata.size, key) <= load.slots {
+    room_if_few_strata(strata, key, least, load)
+  }
+
+  proof if not strata[donor].has_extra(least, load, promises_half) {
+    within_needs_if_none_has_extra(strata, key else -1, least, load, promises_half)
   }
 
   donor

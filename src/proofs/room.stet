@@ -1,0 +1,106 @@
+// Says when there's room for the least, and proves that a slot can then always be taken from a
+// stratum that has more. Only an eviction can leave a stratum short.
+
+part of pool
+
+pub spec fn Pool.none_is_short(self) -> Bool {
+  every stratum in @strata { stratum.size() >= min(@least, stratum.seen()) }
+}
+
+// Whether there's a slot for every key item, and the other strata can all have what they need.
+pub spec fn Pool.has_room(self) -> Bool {
+  fits(@strata, @key, @least, shared_load(@capacity, @seen, @key_items))
+}
+
+spec fn fits<T: Owned>(strata: [Stratum<T>], key: Size?, least: Least, load: Load) -> Bool {
+  others = other_strata(strata.size, key)
+  others <= load.slots and all_needed(strata, least, load, 2 * others <= load.slots) <= load.slots
+}
+
+spec fn all_needed<T: Owned>(
+  strata: [Stratum<T>],
+  least: Least,
+  load: Load,
+  promises_half: Bool,
+) -> Int {
+  strata.sum(stratum => if stratum.is_key {
+    0
+  } else {
+    needed(stratum.seen(), least, load, promises_half)
+  })
+}
+
+// A stratum needs the least, or all that it has seen if that's fewer. While it's promised half its
+// share by size, it also needs that, rounded up.
+spec fn needed(seen: Int, least: Int, load: Load, promises_half: Bool) -> Int {
+  if not promises_half or load.records == 0 { return min(least, seen) }
+  max(min(least, seen), (load.slots * seen).ceil_div(2 * load.records))
+}
+
+// Whether a stratum could give up a slot and still have what it needs.
+spec fn Stratum.has_extra(self, least: Least, load: Load, promises_half: Bool) -> Bool {
+  not @is_key and @size() > least and not (promises_half and falls_short(@seen(), @size(), load))
+}
+
+proof fn within_needs_if_none_has_extra<T: Owned>(
+  strata: [Stratum<T>],
+  key: Int,
+  least: Least,
+  load: Load,
+  promises_half: Bool,
+) {
+  require every at, stratum in strata {
+    stratum.is_key == (at == key) and not stratum.has_extra(least, load, promises_half)
+  }
+
+  require strata.sum(stratum => stratum.seen()) <= load.records + seen_at(strata, key)
+
+  claim strata.sum(stratum => stratum.size())
+    <= all_needed(strata, least, load, promises_half) + seen_at(strata, key)
+
+  decreases strata.size
+
+  if strata.last() is some(last) {
+    if not last.is_key {
+      within_need(last.seen(), last.size(), least, load, promises_half)
+    }
+
+    within_needs_if_none_has_extra(strata[..strata.size - 1], key, least, load, promises_half)
+  }
+}
+
+proof fn within_need(seen: Size, slots: Size, least: Least, load: Load, promises_half: Bool) {
+  require slots <= seen, slots <= least or (promises_half and falls_short(seen, slots, load))
+  require load.records > 0 or seen == 0
+  claim slots <= needed(seen, least, load, promises_half)
+}
+
+// There's always room if the strata's leasts come to at most half of the slots that they share.
+proof fn room_if_few_strata<T: Owned>(strata: [Stratum<T>], key: Size?, least: Least, load: Load) {
+  require every at, stratum in strata { stratum.is_key == (key == at) }
+  require if key is some(at) { at < strata.size }
+  require strata.sum(stratum => stratum.seen()) == load.records + seen_at(strata, key else -1)
+  require 2 * least * other_strata(strata.size, key) <= load.slots
+
+  claim fits(strata, key, least, load)
+
+  needs_beyond_leasts(strata, key else -1, least, load)
+}
+
+// Beyond the least each, strata need at most half their shares.
+proof fn needs_beyond_leasts<T: Owned>(strata: [Stratum<T>], key: Int, least: Least, load: Load) {
+  spec beyond =
+    all_needed(strata, least, load, true) - least * (strata.size - Int(0 <= key < strata.size))
+
+  require load.slots >= 0, every at, stratum in strata { stratum.is_key == (at == key) }
+
+  claim if load.records == 0 { beyond <= 0 }
+  claim 2 * beyond * load.records
+    <= load.slots * (strata.sum(stratum => stratum.seen()) - seen_at(strata, key))
+
+  decreases strata.size
+
+  if strata.size > 0 {
+    needs_beyond_leasts(strata[..strata.size - 1], key, least, load)
+  }
+}
