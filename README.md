@@ -1,5 +1,5 @@
 # stratify
-Keeps a fair sample from each group in a stream of records, without knowing the groups in advance or holding the stream. You name fields of your own record type, and each combination of their values is a group, or *stratum*. The strata share a fixed number of slots by Neyman allocation, which gives more to those that are larger or more varied, but leaves each at least half its share by size where there's room.
+Keeps a fair sample from each group in a stream of records, without knowing the groups in advance or holding the stream. You name fields of your own record type, and each combination of their values is a group, or *stratum*. The strata share a fixed number of slots by Neyman allocation, which gives more to those that are larger or more varied, but leaves each at least half its share by size unless the strata are too many. A plan can also ask for a least number of records from each.
 
 Add it to a project with `stet add DIR me/stratify`, where DIR is this folder.
 
@@ -42,7 +42,7 @@ demo/main.stet is a longer example, and "An audit" below has one for skewed amou
 |-|-|
 | `Sampler<R>.new(plan)` | Fails with a `FieldError` if a field is missing or can't be used as the plan asks. |
 | `add(record)` | Counts a record in its stratum, and may keep it. |
-| `strata()` | Returns each stratum's `labels`, `name`, `seen`, `spread`, `slots`, sampled `records` and `weight()`. |
+| `strata()` | Returns each stratum's `labels`, `name`, `seen`, `spread`, `slots`, sampled `records`, `weight()` and how `short` it is. |
 | `sample()` | Returns the same records in one list, each with the number of records that it stands for. It fails with `TooManyStrata` if there are more strata than slots, since the list would leave some out, or else with `TooManyKeyItems` if a key item has been left out. |
 | `labels_of(record)`, `seen_in(labels)` | Say which stratum a record belongs to, and how many records a stratum has seen. |
 
@@ -110,10 +110,53 @@ estimated total: 9910311
 
 If the key items and the other strata together come to more than the capacity, the key items are sampled like any stratum, and weighted to match. From then on `sample()` fails with `TooManyKeyItems`, which gives their number, the capacity, and the least capacity that would have held them (`needed`). You can still read `strata()` and add records.
 
+## A least number from each stratum
+One or two records say little about a stratum. With `least: 5`, each has five in its sample after every record, or all of them if it has seen fewer, so long as there's room. It can't be below 1, which is what it is if you leave it out.
+
+```stet
+import me/stratify { Plan, Sampler }
+
+data Entry { kind: Text, amount: Int }
+
+fn main() {
+  var sampler = Sampler<Entry>.new(Plan {
+    by: [:value("kind")],
+    spread_of: "amount",
+    capacity: 40,
+    least: 5,
+    seed: 2027,
+  })
+
+  for amount in 1..=1000 { sampler.add(Entry { kind: "sale", amount }) }
+  for _ in 0..20 { sampler.add(Entry { kind: "fee", amount: 25 }) }
+
+  for stratum in sampler.strata() {
+    Console.print("{stratum.name}: {stratum.slots} of {stratum.seen}, short by {stratum.short}")
+  }
+}
+```
+```
+kind = sale: 35 of 1000, short by 0
+kind = fee: 5 of 20, short by 0
+```
+
+Without the least, the fees would have one slot. The capacity stays as you gave it, so the other four come from the sales.
+
+**When there's room.** A capacity of twice the least for each stratum, plus one for each key item, is always enough. Less often will do. There's room if the capacity covers all of these:
+- A slot for each key item.
+- For each other stratum, the least or the number that it has seen, whichever is smaller.
+- Any more that a stratum needs to have half its share by size (defined below), rounded up. This only counts while those strata are at most half as many as the slots that key items leave.
+
+So key items and half shares come before the least. With 40 slots and a least of 5, a stratum of 1,000 keeps 20 slots, even if that leaves seven strata of 5 only 20 between them. There has to have been room after every record so far, since a record that was dropped can't be brought back.
+
+**Where there isn't, nothing fails,** so look at each stratum's `short`. That's the least or the number that it has seen, whichever is smaller, minus the number in its sample, and never below 0. The sample is still fair, and its weights are still right.
+
 ## How it stays fair
 A new stratum takes a slot from the stratum that Neyman allocation values least among those with one to spare, which evicts a random record. Slots go on moving in that way as sizes and spreads change.
 
 A stratum's *share by size* is the capacity, times the records seen in it, divided by all the records seen. It has a slot to spare only if, without that slot, it would still have at least one, and at least half its share by size. If none has one to spare, as can happen when the strata are more than half as many as the slots, the choice is among all that have more than one. This goes for every plan, whether or not it names a spread.
+
+With a least above 1, the choice is first among the strata that have both a slot to spare and more than the least. If there are none, and the strata are more than half as many as the slots, it's among all that have more than the least. Failing that, it's made as above, and leaves a stratum short.
 
 Shares by size leave key items out: their number comes off the capacity, and off all the records seen. The key items give up a slot only when one is needed and no other stratum has more than one.
 
@@ -141,8 +184,9 @@ That the two add up to a fair `Sampler`, with its real random numbers, is only t
 - A record changes no other stratum's spread, and none at all if its measurement is missing, infinite or NaN.
 - From the first record on, the slots add up to the capacity. The sample has that many records, or as many as have been added if that's fewer.
 - The first `capacity` strata each have at least one record in the sample.
-- When one of those earns a slot and none is empty, the slot comes from the stratum with the lowest Neyman score among those that have one to spare, or if none has, among those with more than one. In a tie it's the one that appeared later. That may be the same stratum. It's the key items' only if no other has more than one. Every other stratum is left as it was.
-- Once the slots are full, and while there are at most half as many strata as slots, every stratum's sample has at least half its share by size, rounded down, after every record. With key items, this is about the other strata and the slots that the key items leave.
+- When one of those earns a slot and none is empty, the slot comes from the stratum with the lowest Neyman score among those that "How it stays fair" gives the choice to. In a tie it's the one that appeared later. That may be the same stratum. It's the key items' only if no other has more than one. Every other stratum is left as it was.
+- Once the slots are full, and while there are at most half as many strata as slots, every stratum's sample has at least half its share by size, rounded down, after every record, whatever the least. With key items, this is about the other strata and the slots that the key items leave.
+- A stratum's `short` is as defined above. It's 0 for every stratum while there has been room after every record, and whenever the capacity is at least the key items plus twice the least for each other stratum.
 - An integer or a Decimal that's inside the range that was read lies between the edges of the band that it's given. Reading the range is only tested, and has the two limits under "Choosing fields".
 - Unless its record is a key item, a value that's cut at listed edges isn't below its band's lower edge, and is below its upper one. Reading the edges, and comparing a value with one, are only tested.
 
@@ -155,4 +199,5 @@ The proofs cover calls that return. They're checked for the record type in prove
 - That a stratum's weights add up to its count, to within rounding, and the bias and variance of an estimated total.
 - Reading fields and their ranges, and so giving a record its labels and its measurement. That bands are of equal width, the edges of a float's bands, and the strata's names.
 - Reading edges and limits, which plans are refused, and which records are key items.
+- That a plan with a least of 1 gives the same sample for a seed as it did before there was a least.
 - That a reservoir's memory stays in proportion to its size.

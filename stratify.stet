@@ -44,8 +44,8 @@ pub data Plan {
   // There's a stratum for each combination of these that appears.
   by: List<By>,
   // The numeric field whose total or mean you want to estimate. Strata get slots in proportion to
-  // their size times its spread, or with none, to their size alone. Either way, a stratum only
-  // goes below half its share by size if no other has a slot to spare.
+  // their size times its spread, or with none, to their size alone. Either way, each keeps half
+  // its share by size while the strata are at most half as many as the slots.
   spread_of: Text?,
   // How many records the sample has, over all strata.
   capacity: Capacity,
