@@ -156,7 +156,7 @@ A new stratum takes a slot from the stratum that Neyman allocation values least 
 
 A stratum's *share by size* is the capacity, times the records seen in it, divided by all the records seen. It has a slot to spare only if, without that slot, it would still have at least one, and at least half its share by size. If none has one to spare, as can happen when the strata are more than half as many as the slots, the choice is among all that have more than one. This goes for every plan, whether or not it names a spread.
 
-With a least above 1, the choice is first among the strata that have both a slot to spare and more than the least. If there are none, and the strata are more than half as many as the slots, it's among all that have more than the least. Failing that, it's made as above, and leaves a stratum short.
+With a least above 1, the choice is first among the strata that have both a slot to spare and more than the least. If there are none, and the strata are more than half as many as the slots that key items leave, it's among all that have more than the least. Failing that, it's made as above, and leaves a stratum short.
 
 Shares by size leave key items out: their number comes off the capacity, and off all the records seen. The key items give up a slot only when one is needed and no other stratum has more than one.
 
