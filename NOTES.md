@@ -1,7 +1,7 @@
 # Notes
 
 ## Open questions about the spec
-- Should the least outrank half a share by size (rule 7) where there aren't slots for both? The ticket doesn't name that rule, so it's kept, and "room" allows for it. With 40 slots and a least of 5, a stratum of 1,000 and seven of 5 could have 5 slots each. Instead the large one keeps 20, and the others are 15 short between them.
+- Should the least outrank half a share by size (rule 7) where there aren't slots for both? The ticket doesn't name that rule, so it's kept, and "room" allows for it. With 40 slots and a least of 5, a stratum of 1,000 and seven of 5 could have 5 slots each. Instead the large one keeps 20, and the others are 15 short between them. Room counts the half share rounded up, since a stratum that's left with less can fall under rule 7's number as it grows. That can cost the others one more slot for each such stratum.
 
 ## Rules that must always hold
 1. Within a stratum, every record seen has the same chance of being in the sample, however often slots have moved. That goes for the key items' stratum too.
