@@ -176,18 +176,21 @@ That the two add up to a fair `Sampler`, with its real random numbers, is only t
 **What's in the sample**
 - A sampled record is one that was added, and is in the sample no more often than it was added. It's reported under the labels that `labels_of` gives it, and no two strata have the same labels.
 - `sample()` has exactly the records of `strata()`, in order. Each one's weight is its stratum's `seen` divided by the number of records sampled there, which is also what `weight()` returns.
-- While the key items and the other strata together number no more than the capacity, every record that's labeled a key item is in the sample, as often as it was added. Their stratum has as many records as it has seen, so each stands for one.
-- `sample()` fails exactly when they number more. If there are more strata than slots, that's the error, and otherwise it's the one for key items. Each has the right numbers.
+- While the capacity covers a slot for each key item and one for each other stratum, every record that's labeled a key item is in the sample, as often as it was added. Their stratum has as many records as it has seen, so each stands for one.
+- `sample()` fails exactly when the capacity doesn't cover those. The error is `TooManyStrata` if there are more strata than slots, and otherwise `TooManyKeyItems`. Each has the right numbers.
 
 **Counts and slots**
 - Adding a record raises the count of the stratum with its labels by one, and no other. The counts add up to the number of records added.
 - A record changes no other stratum's spread, and none at all if its measurement is missing, infinite or NaN.
 - From the first record on, the slots add up to the capacity. The sample has that many records, or as many as have been added if that's fewer.
 - The first `capacity` strata each have at least one record in the sample.
-- When one of those earns a slot and none is empty, the slot comes from the stratum with the lowest Neyman score among those that "How it stays fair" gives the choice to. In a tie it's the one that appeared later. That may be the same stratum. It's the key items' only if no other has more than one. Every other stratum is left as it was.
+- When one of those strata is due another slot and none is empty, one stratum gives up a slot, and the rest are left as they were. Of the strata that "How it stays fair" chooses among, it's the one with the lowest Neyman score (what it would lose by giving up a slot), or in a tie the one that appeared later. That may be the stratum that was due the slot, which then doesn't grow. The key items give one up only if no other stratum has more than one.
 - Once the slots are full, and while there are at most half as many strata as slots, every stratum's sample has at least half its share by size, rounded down, after every record, whatever the least. With key items, this is about the other strata and the slots that the key items leave.
-- A stratum's `short` is as defined above. It's 0 for every stratum while there has been room after every record, and whenever the capacity is at least the key items plus twice the least for each other stratum.
-- An integer or a Decimal that's inside the range that was read lies between the edges of the band that it's given. Reading the range is only tested, and has the two limits under "Choosing fields".
+- A stratum's `short` is the least or the number that it has seen, whichever is smaller, minus the number in its sample, and never below 0.
+- No stratum is short while the capacity covers a slot for each key item and twice the least for each other stratum. Nor is one short while there has been room after every record, as "When there's room" defines that. The least for each stratum isn't always room enough, since half shares come first.
+
+**Bands**
+- For equal bands of an integer or a Decimal, the arithmetic picks a band whose edges hold the value, if the value is in the range that was read. That a record is then labeled with that band is only tested. So is reading the range, which can go wrong in the two ways under "Choosing fields", and in a third that REVIEWS.md reports.
 - Unless its record is a key item, a value that's cut at listed edges isn't below its band's lower edge, and is below its upper one. Reading the edges, and comparing a value with one, are only tested.
 
 The proofs cover calls that return. They're checked for the record type in proved.stet, and those of equal chances for records that are numbers. They aren't run again for your own type.
