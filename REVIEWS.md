@@ -41,3 +41,62 @@ One oddity is too remote to count. Measurements are rounded to an F64, so intege
 
 ### What's called proved
 One sentence in README.md said more than its claims: that an integer or a Decimal lies within the equal band that it's given. Only the arithmetic is proved. With `Grouping.labels` changed to give every such record band 0, its claims were still proved.
+
+## 2027-01-07, a second review of the same code (e993860)
+
+Both bugs leave a sample unstratified, with no error. Neither is the bug above, which is still open.
+
+### Bug 1: a plain range is ignored if an end is a constant such as `Usd(100)`
+
+```stet
+type Usd = Decimal(2)
+type Amount = Usd where 0 <= it <= 1_000_000
+const petty_limit = Usd(100)
+data Receipt { amount: Amount } where 0 <= amount <= petty_limit
+
+var sampler = Sampler<Receipt>.new(Plan { by: [:bands("amount", 4)], spread_of: none, capacity: 20, seed: 1 })
+for n in 1..=100 { sampler.add(Receipt { amount: Usd(n) }) }
+```
+
+- **Right answer:** four strata of 25 records, from `0.00 <= amount <= 25.00` to `75.01 <= amount <= 100.00`. That's what the same constant gives if it's written `const petty_limit: Usd = 100`. README.md says that a range may have "a number or a constant at each end", and NOTES.md that the narrowest `where` counts. It's a plain range, and the constant has three digits, so it's neither of README.md's two exceptions. A refusal would at least be safe.
+- **What it did:** it gave no error and one stratum, `0.00 <= amount <= 250000.00`, of 100 records. So it did with the range on the field's type, as `type Petty = Amount where 0 <= it <= petty_limit`.
+- **Likewise** for each of these constants:
+  - a Decimal's `Usd.units(10_000)`, or `limit` or `limit * 2`, where `limit` is another Usd constant
+  - an F64's `limit * 2.0`, after `const limit: F64 = 50.0`, though it's read if `limit` has no type
+  - an Int's `10.pow(2)`
+- With no wider range, as when `amount` is a plain Usd, the plan is refused with `no_range`. The message says to declare both ends, though they are declared.
+
+### Bug 2: a plain SafeInt is cut into useless bands
+
+```stet
+data Invoice { amount: SafeInt }
+
+var sampler = Sampler<Invoice>.new(Plan { by: [:bands("amount", 5)], spread_of: none, capacity: 20, seed: 1 })
+for amount in [5, 5_000_000] { sampler.add(Invoice { amount }) }
+```
+
+- **Right answer:** `no_range`, as for an Int, an i32 or a Size. SafeInt is the prelude's Int from -2^53 to 2^53, and the caller declared neither end. README.md says that only an 8-bit or 16-bit type is a range by itself, and that "any other end has to be declared". The owner reported just this as a fault for an i32, with the same amounts (65178bc). The prelude does give SafeInt a range, but so it does Size, which is refused.
+- **What it did:** it gave no error, and put both in `-1801439850948198 <= amount <= 1801439850948198`.
+- **Likewise** for a `SafeInt?`, and for a SafeInt with only `amount >= 0`, only `amount <= 999`, or `amount is 0..=999`. With `0 <= amount <= 999`, the bands are right.
+
+### For the owner to decide
+README.md or NOTES.md allows each of these, so they aren't counted as bugs.
+
+1. **With a least, one more small stratum can take the main one from 50 slots to 5.** With 100 slots and a least of 5, add some strata of five 25s each, and then one of 50,000 records of `i * 7919 % 1000`. Measure that number.
+   - With 49 small strata, the large one has 50 slots, and the estimated total is off by 8% (root mean square, over 200 seeds).
+   - With 50, the strata are too many for half shares. The large one has 5 slots for 99.5% of the records, and the total is off by 25%. It isn't short, `sample()` succeeds, and the small ones are still 155 short between them.
+   - With 50 and no least, it has 50 slots, and the total is off by 8%.
+
+   This bears on the open question in NOTES.md: it shows what can happen where the least does outrank half a share.
+2. **A late stratum can end a quarter under its share, even with `spread_of: none`.** With 1,000 slots, add 730,000 records of one stratum and then 36,500 of another. The second gets 35 slots. Its share by size is 48, which it gets if the two are mixed. README.md says that such a plan "goes by size alone", and offers it as the cure for a flat start.
+3. **The usual standard error can be too small, or far too large.** With 1,000 slots and no spread, add 1,500 records of one stratum and then 400 of another, whose values are 0 and 100 by turns. Over 4,000 seeds, the second's true standard error is 1.4 times the formula's, and a 95% interval holds its total 82% of the time. If its values are 0 to 399 in order, the true one is about a hundredth of the formula's. README.md just calls the formula an approximation, and the ticket wants the least for a standard error.
+4. **A range that's stated as a claim is passed over, with no error.** With `claim 1 <= @stars <= 5` below `type Review { stars: u8 }`, four bands put every record in `0 <= stars <= 63`. README.md does say that the range comes from a `where`.
+
+### What else was tried, with no bug found
+All of it was run from a project that added the package.
+- About 100 ways to declare a field or its range, such as negated, imported and hex bounds, Decimals of 0 to 18 places, distinct types, and float ranges of one or two values.
+- About 50 types of field, chosen or just beside the chosen one: std's own, recursive ones, another module's private ones, a stored function, a variant of 300 cases and a record of 301 fields. A record that holds a borrow, a secret, or a private variant or distinct type doesn't compile as it stands, and the error says what to do. A Frozen or a distinct type around the record doesn't compile either.
+- Reading the sample, or adding to a copy of the sampler, in mid-stream never changed the final sample, over 50 seeds. A release of the calling program passed, and its sampled records' numbers had the same sum as under `stet run`.
+- Late strata with ten times the spread, from uniform, normal and log-normal values. The variance was at most 1.2 times that of Neyman's shares.
+- Times for 10,000 edges, 999 float bands, a grid of 630,000 strata, and strata that take the slots from each other by turns. The slowest took about a second for a million records.
+- A million records of 100 KB, with about 200 strata and 300 slots, took 49 MB at most.
