@@ -31,3 +31,141 @@ test "a range that ends in a constant is cut, or refused if the constant can't b
   receipts = List.filled_by(100, at => Receipt { amount: Usd(at + 1) })
   expect bands_of(receipts, "amount", 4) fails :no_range("amount")
 }
+
+// The range that's cut for each of these fields, such as "0 to 100", or else "refused".
+fn ranges_of<R: Owned + Copy + Readable>(record: R, fields: Str) -> List<(Text, Text)> {
+  fields.words().map(field => {
+    bands = bands_of([record], field, 1) catch :no_range(_) { return (field, "refused") }
+    (field, bands[0].trim_suffix(": 1").replace(" <= {field} <= ", " to ").replace(".00", ""))
+  })
+}
+
+// Those of the fields that are cut from any other range than this one.
+fn miscut<R: Owned + Copy + Readable>(record: R, fields: Str, range: Str) -> List<(Text, Text)> {
+  ranges_of(record, fields).filter(((_, cut)) => cut != range and cut != "refused")
+}
+
+type Count = Int where 0 <= it <= 1_000
+type Heat = F64 where 0.0 <= it <= 1_000.0
+
+data Caps { low: Int, paid: Int }
+
+const half_limit: Usd = 50
+const in_units = Usd.units(10_000)
+const renamed = written_limit
+const doubled = half_limit * 2
+const squared = 10.pow(2)
+const warm: F64 = 50.0
+const hot = warm * 2.0
+const caps = Caps { low: 0, paid: 100 }
+
+fn cap_for(paid: Str) -> Int { 20 * paid.size }
+
+// Each field of the next two records can be 0 to 100, inside a wider range, said in a different
+// way.
+type Petty = Amount where 0 <= it <= petty_limit
+type StillPetty = Petty where 0 <= it <= 500
+type Tally = distinct Int where 0 <= it <= 1_000, Int(it) <= 100
+
+data OnType {
+  a: Petty = 0,
+  b: Petty? = 0,
+  c: StillPetty = 0,
+  d: Tally = Tally(0),
+  e: Amount where it <= in_units = 0,
+  f: Amount where renamed >= it >= 0 = 0,
+  g: Amount where 0 <= it and it <= doubled = 0,
+  h: Amount where it < Usd(100) + 0.01 = 0,
+  i: Amount where it.units <= 10_000 = 0,
+  j: Amount where it <= 100.0000000000000000000000 = 0,
+  k: Count where (it) <= (squared) = 0,
+  l: Count where (0 <= it <= 10.pow(2)) = 0,
+  m: Heat where 0.0 <= it <= hot = 0.0,
+  n: Heat where it.is_finite() and it <= warm + warm = 0.0,
+  o: u8 where it <= 'd' = 0,
+}
+
+data OnRecord {
+  paid: Count = 0,
+  a: Amount = 0,
+  b: Amount = 0,
+  c: Amount = 0,
+  d: Count = 0,
+  e: Count = 0,
+  f: Count = 0,
+  g: Count = 0,
+  h: Count = 0,
+  i: Count = 0,
+  j: Count = 0,
+  k: Heat = 0.0,
+  l: Petty = 0,
+}
+  where 0 <= a <= in_units,
+    0 <= @b <= renamed,
+    doubled >= @c,
+    caps.low <= d <= caps.paid,
+    e <= cap_for(paid: "(paid"),
+    paid <= f <= 100,
+    0 <= g <= 100 and 0 <= h <= squared,
+    paid != 7 and (i <= squared and i >= 0),
+    j <= 200 >> Int.max_value().sign(),
+    0.0 <= k <= hot,
+    0 <= l <= 500
+
+data Floors { count: Count = 100, heat: Heat = 100.0 } where count >= squared, hot <= heat
+data Fixed { count: Count = 100 } where count == squared
+
+test "however a bound is written, a wider range is never cut in its place" {
+  expect miscut(OnType {}, "a b c d e f g h i j k l m n o", "0 to 100") == []
+  expect miscut(OnRecord {}, "a b c d e f g h i j k l", "0 to 100") == []
+  expect miscut(Floors {}, "count heat", "100 to 1000") == []
+  expect miscut(Fixed {}, "count", "count = 100") == []
+}
+
+fn is_even(count: Int) -> Bool { count % 2 == 0 }
+
+// None of these conditions sets a fixed bound on a field that's named by a letter.
+data Unbounded {
+  paid: Count = 0,
+  refund: Count? = 0,
+  note: Text = "",
+  a: Count = 0,
+  b: Count = 0,
+  c: Count = 0,
+  d: Count = 0,
+  e: Count = 0,
+  f: Count = 0,
+  g: Count = 0,
+  h: Count = 0,
+  i: Count = 0,
+  j: Count = 0,
+  k: Count = 0,
+  l: Count where it != squared and it % 10 < 5 and is_even(it) = 0,
+  m: Heat where it.is_finite() and it == it.round() = 0.0,
+}
+  where a != 7,
+    paid <= b,
+    0 <= paid <= c,
+    d <= @paid + squared,
+    e >= min(@paid, 5) and paid <= squared,
+    f <= 100 or paid > 0,
+    (g > 100) == (paid > 0),
+    not 7 == h and h is not 5..=7,
+    if paid > 0 and 5 < i and i != 7 { note != "" } else { true },
+    refund is some(back) and back <= j,
+    note != "x and k <= 5 and y" and k >= note.size
+
+test "a condition that sets no fixed bound doesn't stop a declared range from being cut" {
+  for (_, range) in ranges_of(Unbounded {}, "a b c d e f g h i j k l m") {
+    expect range == "0 to 1000"
+  }
+}
+
+data Unlucky { amount: Count } where amount != 7
+data PartPaid { amount: Count, paid: Int = 0 } where paid <= amount
+
+test "such a field is cut into the same bands as any other" {
+  bands: List<Text> = ["0 <= amount <= 250: 1", "751 <= amount <= 1000: 1"]
+  expect bands_of([Unlucky { amount: 5 }, Unlucky { amount: 999 }], "amount", 4) == bands
+  expect bands_of([PartPaid { amount: 5 }, PartPaid { amount: 999 }], "amount", 4) == bands
+}
