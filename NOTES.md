@@ -22,6 +22,7 @@
 10. A value is always in the band that its edges give it, unless its record is a key item.
 11. A plan with a least of 1, given or left out, gives the same sample for the same seed as it did before there was a least. If it has neither edges nor key items, that's also the sample that it gave before there were any.
 12. While there has been room after every record (as README.md defines that), no stratum is short: each has the plan's least in its sample, or all that it has seen if that's fewer.
+13. A plain range that the caller declares is never passed over for a wider one. If one of its bounds can't be read, equal bands are refused.
 
 ## Other rules
 - A reservoir's size is its slots, full or empty. Every record is kept until the slots run out, and the empty ones are counted with the first stratum until another needs them.
@@ -35,6 +36,7 @@
 - A value on the edge between two bands is in the upper one. The edges of a float's equal bands are worked out in decimal, to 18 digits of the range's larger end, and rounded to the field's own type.
 - An integer's or a Decimal's range with fewer values than bands gets a band for each value.
 - If several `where`s bound a field, the narrowest range counts. An integer type of 8 or 16 bits is a range by itself. A wider one's limits don't narrow a declared range, apart from the 0 of u32, u64 and Size. A declared bound beyond 2^64 either way isn't read for an integer or a Decimal.
+- A fixed bound is one that names no field and is compared with the field itself, in a condition or in a part that `and` joins to the rest. So `0 <= paid <= amount` sets one on `paid`, and none on `amount`. One that can't be read stops equal bands even if it's wider than a range that can.
 - If a condition that isn't a plain range mentions a field, its integer type's limits don't count, apart from an unsigned type's 0. Bands are then refused unless the ends are declared.
 - A Duration or a Moment can't be chosen or measured, even with a declared range.
 - A variant is grouped by its case alone, whatever the case holds.

@@ -50,14 +50,21 @@ You can ask for the sample at any point, and go on adding. The same seed and str
 
 ## Choosing fields
 - `:value(name)` makes a group for each value of a Text, Bool, Char, Date, integer or Decimal, or for each case of a variant.
-- `:bands(name, count)` cuts an integer's, Decimal's or float's range into bands of equal width. The range comes from a `where` on the field's type or on the record, such as `0 <= it < 100`, with a number or a constant at each end. Write it as a condition of its own: `where 1 <= stars <= 5, age >= 18` is read, but not if `and` joins the two. An 8-bit or 16-bit integer type is a range by itself, and an unsigned type's 0 counts as declared. Any other end has to be declared, so a plain `i32`, `u32` or `Int` fails with `no_range`.
+- `:bands(name, count)` cuts an integer's, Decimal's or float's range into bands of equal width. The range comes from a `where` on the field's type or on the record, such as `0 <= it < 100`, and if there are several, the narrowest is cut. An 8-bit or 16-bit integer type is a range by itself, and an unsigned type's 0 counts as declared. Any other end has to be declared, so a plain `i32`, `u32` or `Int` fails with `no_range`.
 - `:edges(name, ["100", "500", "2000"])` cuts an integer, a Decimal or a float at edges that you list, and needs no declared range. Three edges make four bands, counted from 0: below the first, between neighbors, and from the last up. A value on an edge is in the upper band, infinities are in the outer ones, and NaN goes with the missing values.
 - `spread_of` names the number whose total or mean you want to estimate. With `none`, slots go by size alone.
 
 Edges are written as text, such as `"-0.5"`, `"1e6"` or `"{amount}"`, with no commas or underscores. That keeps an integer's or a Decimal's exact, however large, and a float's are rounded to the field's own type. A plan is refused if it has no edges, if they don't strictly rise after any rounding, or if one isn't a finite number or is finer than an integer or a Decimal field can hold.
 
+**Equal bands fail with `no_range` if any bound on the field can't be read,** even where a wider range is declared too. Cut the field with `:edges`, which always works, or write the bound so that it's read:
+- Make it a number, or a constant that's set to one. `const limit: Usd = 100` is read, but `Usd(100)`, `10.pow(2)` and a constant that's worked out from another Usd or F64 aren't.
+- Give it a condition of its own. `where 1 <= stars <= 5, age >= 18` is read, but not if `and` joins the two. Write `0 <= paid <= amount` as `0 <= paid, paid <= amount`.
+- Compare the field itself, as in `50 <= it <= 100`, and not `it is 50..=100` or `Int(it) <= 100`.
+
+A condition that sets no fixed bound, such as `amount != 7` or `paid <= amount`, doesn't stop a declared range from being cut.
+
 Two kinds of range aren't read as they're written, and give no error:
-- A condition that isn't a plain range, such as `it is 50..=100`, is passed over if a wider range is also declared, and the wider one is cut. Write `50 <= it <= 100` instead.
+- One that's only implied, as by `is_rating(it)`, `it.abs() <= 5` or an `or`, or that's stated in a `claim`, is passed over if a wider range is also declared, and the wider one is cut. Declare a plain range as well.
 - A Decimal bound that's a named constant of over 15 digits is read rounded, so a value may lie just beyond the outer band that it's put in. Write the number itself in the `where` instead.
 
 A chosen field may be optional, and none is then a group of its own. The record's other fields can have any type. If it's declared with `type` and not `data`, add the line `pub Invoice is stratify.Readable { may read }` beside it. Your own generic code asks for `R: stratify.Readable`.

@@ -3,23 +3,27 @@
 import time { Date }
 import type_parts { End, Optional, Rule }
 import ./bands { FloatEnd, Precision, Units }
+import ./conditions { Subject }
 
 // What's known of a field from its type alone. An end is none if nothing declares it.
 pub type Kind = category | exact(ExactRange) | float(FloatRange) | unsupported
 
-// An end is implied if it's just the limit of an integer type, and no `where` declares one.
+// An end is implied if it's just the limit of an integer type, and no `where` declares one. A bound
+// that can't be read may be narrower than either end, so a range that has one mustn't be cut.
 pub data ExactRange {
   low: Units?,
   high: Units?,
   places: Size = 0,
   is_low_implied: Bool = false,
   is_high_implied: Bool = false,
+  has_unread_bound: Bool = false,
 }
 
 pub data FloatRange {
   low: FloatEnd? = none,
   high: FloatEnd? = none,
   precision: Precision = :double,
+  has_unread_bound: Bool = false,
 }
 
 // What a field holds in one record. A Decimal is given as a count of its smallest unit.
@@ -37,9 +41,12 @@ pub trait Readable reads {
 every record of FieldType is Readable {
   // A field's range is the narrowest that its own type and the record's `where` declare.
   fn find_field(name: Str) -> Field? {
+    var subject = Subject { name, variables: Self.facts.skipped.map(skipped => "{skipped}") }
+    for part in Self { subject.variables.push(part.name) }
     for part<F> in Self {
       if part.name == name {
-        return Field { position: part.index, kind: narrowed(F.kind(), Self.facts.rules, name) }
+        kind = narrowed(F.kind(), Self.facts.rules, name, subject)
+        return Field { position: part.index, kind }
       }
     }
 
@@ -61,10 +68,14 @@ pub trait FieldType reads {
   field_value(self) -> Value
 }
 
-fn narrowed(take kind: Kind, rules: [Rule], part: Str) -> Kind {
+fn narrowed(take kind: Kind, rules: [Rule], part: Str, subject: Subject) -> Kind {
   var narrow = kind
   for rule in rules {
-    range = rule.range else continue
+    range = rule.range else {
+      if subject.is_bounded_by(rule.source) { narrow.note_unread_bound() }
+      continue
+    }
+
     if range.part != part or range.unit != :number { continue }
     match edit narrow {
       :exact(exact) => exact.narrow(range.low, range.high)
@@ -73,14 +84,22 @@ fn narrowed(take kind: Kind, rules: [Rule], part: Str) -> Kind {
     }
   }
 
-  // A condition that says anything else, such as `1 <= it <= 5 and it != 3`, comes with no range.
-  // It may still bound the field, and then bands of the integer type's range would be useless.
+  // A condition such as `is_rating(it)` may bound the field without showing it, and then bands of
+  // the integer type's range would be useless.
   if edit narrow is :exact(exact) and rules.any(rule => may_hide_bounds(rule, part)) {
     if exact.is_low_implied { exact.low = none }
     if exact.is_high_implied { exact.high = none }
   }
 
   narrow
+}
+
+fn Kind.note_unread_bound(edit self) {
+  match edit self {
+    :exact(exact) => exact.has_unread_bound = true
+    :float(float) => float.has_unread_bound = true
+    :category | :unsupported => {}
+  }
 }
 
 const between_names = ascii_set_where(c => not (c.is_letter() or c.is_digit() or c == '_'))
@@ -91,20 +110,27 @@ fn may_hide_bounds(rule: Rule, part: Str) -> Bool {
 }
 
 fn ExactRange.narrow(edit self, low: End?, high: End?) {
-  if low is some(end) and units_inside(end, @places, 1) is some(units) {
+  if low is some(end) and @read(end, 1) is some(units) {
     @low = max(units, @low else units)
     @is_low_implied = false
   }
 
-  if high is some(end) and units_inside(end, @places, -1) is some(units) {
+  if high is some(end) and @read(end, -1) is some(units) {
     @high = min(units, @high else units)
     @is_high_implied = false
   }
 }
 
+// An end that's too far out to be Units is wider than any that can be cut, so it's just left out.
+fn ExactRange.read(edit self, end: End, inward: Int) -> Units? {
+  units = units_inside(end, @places, inward)
+  if units is none { @has_unread_bound = true }
+  Units.of(try units)
+}
+
 // Returns the value at this end of a range, which for an open end is one step `inward`. It reads
 // the digits as they're written, since a float would round a large amount.
-fn units_inside(end: End, places: Size, inward: Int) -> Units? {
+fn units_inside(end: End, places: Size, inward: Int) -> i128? {
   words = end.words.lower_ascii()
   (number, exponent) = words.cut('e')
   (whole, decimals) = number.cut('.')
@@ -112,7 +138,7 @@ fn units_inside(end: End, places: Size, inward: Int) -> Units? {
   shift = places + (try (exponent else "0").to_int()) - fraction.size
   digits = i128.parse(whole + fraction + "0".repeat(max(shift, 0))) catch _ { return none }
   units = digits / try 10.checked_pow(max(-shift, 0))
-  Units.of(if end.is_open { try units.checked_add(inward) } else { units })
+  if end.is_open { units.checked_add(inward) } else { units }
 }
 
 fn FloatRange.narrow(edit self, low: End?, high: End?) {
@@ -238,7 +264,8 @@ every Decimal is FieldType {
 // A refined or distinct type, a Box or a Frozen, whose one part is the type beneath.
 every wrapper of FieldType is FieldType {
   fn kind() -> Kind {
-    for _<F> in Self { return narrowed(F.kind(), Self.facts.rules, "") }
+    subject = Subject { name: "it", variables: ["it"] }
+    for _<F> in Self { return narrowed(F.kind(), Self.facts.rules, "", subject) }
     panic("a wrapper has a part")
   }
 

@@ -38,8 +38,10 @@ FieldError is Shown {
       :unsupported(name) => "{name} isn't a number, text, a Bool, a Char, a date or a variant"
       :not_a_number(name) => "{name} isn't a number"
       :no_range(name) =>
-        "{name} has no range to cut into bands: declare both ends in a condition that says nothing "
-          + "else, as in `where 0 <= it <= 100, it != 13`"
+        "{name} has no range that can be read, to cut into bands: list the edges with `:edges`, or "
+          + "declare both ends in a condition that says nothing else, as in `where 0 <= it <= 100, "
+          + "it != 13`. Write each bound as a number, or as a constant that's set to one, as in "
+          + "`const limit: Usd = 100` and not `Usd(100)`"
       :needs_bands(name) => "{name} is a float, so it has to be cut into bands"
       :no_edges(name) => "{name} has no edges to be cut at"
       :edges_out_of_order(name) => "the edges of {name} don't strictly rise, after any rounding"
@@ -97,11 +99,12 @@ fn basis_of_bands(name: Str, field: Field, count: BandCount) -> Basis fails Fiel
   cut: Cut = match field.kind {
     :exact(range) => {
       (some(low), some(high)) = (range.low, range.high) else fail :no_range(name)
-      if low > high { fail :no_range(name) }
+      if low > high or range.has_unread_bound { fail :no_range(name) }
       :exact(ExactBands.new(low, high, range.places, count))
     }
     :float(range) => {
       (some(low), some(high)) = (range.low, range.high) else fail :no_range(name)
+      if range.has_unread_bound { fail :no_range(name) }
       :float(FloatBands.new(low, high, count, range.precision))
     }
     :category | :unsupported => fail :not_a_number(name)

@@ -221,13 +221,15 @@ test "text is grouped exactly as it's written" (generated: Text) {
 
 type Mark = Int where 0 <= it <= 100
 type MatchedPass = Mark where it is 50..=100
+type CalledPass = Mark where is_rating(it / 20)
 type PlainPass = Mark where 50 <= it <= 100
 
-data Exam { matched: MatchedPass = 50, plain: PlainPass = 50 }
+data Exam { matched: MatchedPass = 50, called: CalledPass = 50, plain: PlainPass = 50 }
 
-test "a condition that isn't a plain range is passed over where a wider range is declared" {
-  grouping = Grouping<Exam>.new([:bands("matched", 1), :bands("plain", 1)], none)
-  expect grouping.describe(grouping.labels(Exam {})) == "0 <= matched <= 100, 50 <= plain <= 100"
+test "a declared range is refused for a pattern's bounds, but cut in spite of a function's" {
+  expect Grouping<Exam>.new([:bands("matched", 1)], none) fails :no_range("matched")
+  grouping = Grouping<Exam>.new([:bands("called", 1), :bands("plain", 1)], none)
+  expect grouping.describe(grouping.labels(Exam {})) == "0 <= called <= 100, 50 <= plain <= 100"
 }
 
 type Brief = Duration where 0s <= it <= 10s

@@ -1,0 +1,133 @@
+// Tells from its text whether a condition of a `where` sets a fixed bound on a field. type_parts
+// gives no range for `0 <= amount <= Usd(100)`, just as it gives none for `paid <= amount`, but
+// only the second can be passed over.
+
+// `name` is what a condition calls the field, such as `amount` or `it`. `variables` has every name
+// whose value depends on the record.
+pub data Subject { name: Text, variables: List<Text> }
+
+// Whether the condition, or a part that `and` joins to the rest, compares the field itself with
+// something that's the same for every record.
+pub fn Subject.is_bounded_by(self, condition: Str) -> Bool {
+  tokens = tokens_of(condition)
+  if tokens is ["if" | "match", ..] or tokens.has("or") { return false }
+
+  var subject = self
+  for part in tokens.split_where(token => token == "and") {
+    if subject.is_bounded_in(part) { return true }
+    if part.find("is") is some(at) { subject.variables.append(names_bound_by(part[at + 1..])) }
+  }
+
+  false
+}
+
+fn Subject.is_bounded_in(self, part: [Str]) -> Bool {
+  if part is [only] {
+    return inside(only) is some(condition) and @is_bounded_by(condition)
+  }
+
+  if part is ["not", ..] { return false }
+  if part.find("is") is some(at) {
+    return @is_field(part[..at]) and not part.has("not") and part.any(token => token.contains(".."))
+  }
+
+  // Comparisons chain, so any two neighbors may be the field and its bound.
+  sides = part.split_where(token => token is "<" | "<=" | ">" | ">=" | "==")
+  for at in 1..sides.size {
+    (left, right) = (sides[at - 1], sides[at])
+    if (@is_field(left) and @is_fixed(right)) or (@is_fixed(left) and @is_field(right)) {
+      return true
+    }
+  }
+
+  false
+}
+
+// A field that's converted, as in `Int(it)`, or counted in its `units`, is still the field.
+fn Subject.is_field(self, side: [Str]) -> Bool {
+  token = side.last() else return false
+  if side.size > 1 and not (side.size == 2 and is_type(side[0])) { return false }
+  if inside(token) is some(inner) { return @is_field(tokens_of(inner)) }
+  without_self(token) == @name or without_self(token) == "{@name}.units"
+}
+
+fn Subject.is_fixed(self, side: [Str]) -> Bool {
+  words_in(side).all(word => not @variables.has(without_self(word).cut('.').0))
+}
+
+fn without_self(word: Str) -> Str { word.trim_prefix("@").trim_prefix("self.") }
+
+fn is_type(word: Str) -> Bool {
+  word[0] is 'A'..='Z' or (word[0] is 'i' | 'u' and word[1..].to_int() is not none)
+}
+
+// The names that a pattern may give to what it finds, such as `paid` in `some(paid)`.
+fn names_bound_by(pattern: [Str]) -> List<Text> {
+  words_in(pattern).filter(word => word[0] is 'a'..='z')
+}
+
+// The tokens at any depth.
+fn words_in(tokens: [Str]) -> List<Text> {
+  var words = List<Text>()
+  for token in tokens {
+    if inside(token) is some(inner) {
+      words.append(words_in(tokens_of(inner)))
+    } else {
+      words.push(token)
+    }
+  }
+
+  words
+}
+
+// What's between a token's brackets, if it has any.
+fn inside(token: Str) -> Str? {
+  if token[0] is '(' | '[' | '{' { token.slice(1, token.size - 1) } else { none }
+}
+
+// A pair of brackets or quotes is one token, with all that's between them.
+fn tokens_of(source: Str) -> List<Str> {
+  var tokens = List<Str>(), start = 0
+  while start < source.size {
+    decreases source.size - start
+
+    end = token_end(source, start)
+    if not source[start].is_space() { tokens.push(source[start..end]) }
+    start = end
+  }
+
+  tokens
+}
+
+// A word takes in its dots and colons, so `caps.paid`, `:paid` and the label `paid:` aren't `paid`.
+const in_word = ascii_set_where(c => c.is_letter() or c.is_digit() or c is '_' | '.' | ':' | '@')
+const in_operator = ascii_set("<>=!")
+
+fn token_end(source: Str, start: Size) -> Size {
+  require start < source.size
+  claim start < result <= source.size
+
+  first = source[start]
+  last: u8 = match first {
+    '(' => ')'
+    '[' => ']'
+    '{' => '}'
+    '"' | '\'' | '`' => first
+    else => {
+      end = source.bytes.skip(start, if in_word.has(first) { in_word } else { in_operator })
+      (_, width) = source.decode_char(start) else panic("a token starts at a character")
+      return max(end, start + width)
+    }
+  }
+
+  var at = start + 1
+  while at < source.size and source[at] != last {
+    decreases source.size - at
+
+    is_code = last != first or (first == '"' and source[at] == '{')
+    is_escape = source[at] == '\\' and first != '`'
+    at = if is_code { token_end(source, at) } else { at + 1 + Int(is_escape) }
+  }
+
+  min(at + 1, source.size)
+}
