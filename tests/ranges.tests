@@ -169,3 +169,16 @@ test "such a field is cut into the same bands as any other" {
   expect bands_of([Unlucky { amount: 5 }, Unlucky { amount: 999 }], "amount", 4) == bands
   expect bands_of([PartPaid { amount: 5 }, PartPaid { amount: 999 }], "amount", 4) == bands
 }
+
+data Review { stars: u8 }
+data Invoice { amount: Int, paid: Count = 0 } where 0 <= amount <= 1_000_000
+
+type Rated = Review where 1 <= it.stars <= 5
+type Small = Invoice where 0 <= it.amount <= 99
+
+test "a range on a refinement of the record can't be read, so its bands are refused" {
+  reviews: List<Rated> = List.filled_by(100, at => Review { stars: u8(1 + at % 5) })
+  expect bands_of(reviews, "stars", 5) fails :no_range("stars")
+  invoices: List<Small> = List.filled_by(100, amount => Invoice { amount })
+  expect bands_of(invoices, "amount", 4) fails :no_range("amount")
+}
