@@ -34,6 +34,13 @@ test "a record can be sampled however it's declared" {
   expect is_sampled(Skipping.example())
 }
 
+type Northern = Public where it.region == "north"
+type PrivateNorthern = Private where it.is_northern()
+
+test "a refinement of a record can be sampled, even if its fields are private" {
+  expect is_sampled<Northern>(Public.example()) and is_sampled<PrivateNorthern>(Private.example())
+}
+
 test "a field that its record skips can't be chosen" {
   expect Sampler<Skipping>.new(Plan { ..plan, by: [:value("password")] }) fails :no_such_field(
     "password"

@@ -182,3 +182,73 @@ test "a range on a refinement of the record can't be read, so its bands are refu
   invoices: List<Small> = List.filled_by(100, amount => Invoice { amount })
   expect bands_of(invoices, "amount", 4) fails :no_range("amount")
 }
+
+data Ledger {
+  count: Count = 0,
+  amount: Amount = 0,
+  heat: Heat = 0.0,
+  level: u8 = 0,
+  units: Count = 0,
+  paid: Count = 0,
+}
+
+// Each of these allows 0 to 100 in every field but `paid`.
+type Listed = Ledger
+  where 0 <= it.count <= 100, it.amount <= 100, it.heat <= 100.0, it.level <= 100, it.units <= 100
+
+type Joined = Ledger
+  where it.count <= squared
+    and petty_limit >= it.amount
+    and it.heat <= hot
+    and Int(it.level) <= 100
+    and it.units <= caps.paid
+
+type Twice = Listed where it.paid != 7
+type Inner = Ledger where it.count <= 500
+
+type Outer = Inner
+  where it.count <= 100,
+    it.amount.units <= 10_000,
+    it.heat <= warm * 2.0,
+    is_small(it.level),
+    it.paid <= it.units <= 100
+
+fn is_small(level: u8) -> Bool { level <= 100 }
+
+fn check_ranges<R: Owned + Copy + Readable>(record: R) {
+  expect miscut(record, "count amount heat level units", "0 to 100") == []
+  expect ranges_of(record, "paid") == [("paid", "0 to 1000")]
+}
+
+test "however a record is refined, a wider range is never cut, and other fields still are" {
+  check_ranges<Listed>(Ledger {})
+  check_ranges<Joined>(Ledger {})
+  check_ranges<Twice>(Ledger {})
+  check_ranges<Outer>(Ledger {})
+}
+
+type Settled = Ledger where it.count != 7, it.paid <= it.units, is_balanced(it)
+
+fn is_balanced(ledger: Ledger) -> Bool { ledger.paid <= ledger.count }
+
+test "a refinement that sets no fixed bound doesn't stop a declared range from being cut" {
+  for (_, range) in ranges_of<Settled>(Ledger {}, "count units paid heat") {
+    expect range == "0 to 1000"
+  }
+}
+
+// The name and spread of the one stratum that a field gives these records, by value and at an edge.
+fn other_uses<R: Owned + Copy + Readable>(records: [R], field: Str) -> List<(Text, F64)> {
+  [stratify.By.value(field), :edges(field, ["3"])].map(by => {
+    var sampler = Sampler<R>.new(Plan { by: [by], spread_of: field, capacity: 5, seed: 1 })
+    for record in records { sampler.add(record) }
+    (sampler.strata()[0].name, sampler.strata()[0].spread)
+  })
+}
+
+test "a refinement's field can be grouped by value, cut at edges and measured" {
+  reviews: List<Rated> = [Review { stars: 3 }, Review { stars: 5 }]
+  expect other_uses(reviews, "stars") == [("stars = 3", 0.0), ("3 <= stars", 1.0)]
+  invoices: List<Small> = [Invoice { amount: 3 }, Invoice { amount: 5 }]
+  expect other_uses(invoices, "amount") == [("amount = 3", 0.0), ("3 <= amount", 1.0)]
+}

@@ -13,6 +13,8 @@ pub Private is stratify.Readable { may read }
 
 pub fn Private.example() -> Private { Private { region: "north", amount: 200 } }
 
+pub fn Private.is_northern(self) -> Bool { @region == "north" }
+
 // Other modules can't name the types of this one's fields.
 pub type Opaque { region: Region, amount: Amount, history: History }
 
