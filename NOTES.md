@@ -37,7 +37,7 @@
 - An integer's or a Decimal's range with fewer values than bands gets a band for each value.
 - If several `where`s bound a field, the narrowest range counts. An integer type of 8 or 16 bits is a range by itself. A wider one's limits don't narrow a declared range, apart from the 0 of u32, u64 and Size. A declared bound beyond 2^64 either way isn't read for an integer or a Decimal.
 - A fixed bound is one that names no field and is compared with the field itself, in a condition or in a part that `and` joins to the rest. So `0 <= paid <= amount` sets one on `paid`, and none on `amount`. One that can't be read stops equal bands even if it's wider than a range that can.
-- If a condition that isn't a plain range mentions a field, its integer type's limits don't count, apart from an unsigned type's 0. Bands are then refused unless the ends are declared.
+- If a condition that isn't a plain range, or any on a refinement of the record, mentions a field, its integer type's limits don't count, apart from an unsigned type's 0. Bands are then refused unless the ends are declared.
 - A Duration or a Moment can't be chosen or measured, even with a declared range.
 - A variant is grouped by its case alone, whatever the case holds.
 - Only a record's own fields can be chosen, and not those of a record inside it.

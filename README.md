@@ -59,6 +59,7 @@ Edges are written as text, such as `"-0.5"`, `"1e6"` or `"{amount}"`, with no co
 **Equal bands fail with `no_range` if any bound on the field can't be read,** even where a wider range is declared too. Cut the field with `:edges`, which always works, or write the bound so that it's read:
 - Make it a number, or a constant that's set to one. `const limit: Usd = 100` is read, but `Usd(100)`, `10.pow(2)` and a constant that's worked out from another Usd or F64 aren't.
 - Give it a condition of its own. `where 1 <= stars <= 5, age >= 18` is read, but not if `and` joins the two. Write `0 <= paid <= amount` as `0 <= paid, paid <= amount`.
+- Put it on the field's type or on the record itself. One on a refinement of the record, such as `Review where 1 <= it.stars <= 5`, isn't read.
 - Compare the field itself, as in `50 <= it <= 100`, and not `it is 50..=100` or `Int(it) <= 100`.
 
 A condition that sets no fixed bound, such as `amount != 7` or `paid <= amount`, doesn't stop a declared range from being cut.

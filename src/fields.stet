@@ -62,6 +62,24 @@ every record of FieldType is Readable {
   }
 }
 
+// Without this block a refined record would answer as its parent does, and lose its own conditions.
+every wrapper of Readable is Readable {
+  fn find_field(name: Str) -> Field? {
+    subject = Subject { name: "it.{name}", variables: ["it"] }
+    for _<F> in Self {
+      field = try F.find_field(name)
+      return Field { ..field, kind: narrowed(field.kind, Self.facts.rules, name, subject) }
+    }
+
+    panic("a wrapper has a part")
+  }
+
+  fn value_at(self, position: Size) -> Value {
+    for part in Self { return self[part].value_at(position) }
+    panic("a wrapper has a part")
+  }
+}
+
 // Every type meets this, so that a record may have fields of any type beside the chosen ones.
 pub trait FieldType reads {
   kind() -> Kind

@@ -40,8 +40,9 @@ FieldError is Shown {
       :no_range(name) =>
         "{name} has no range that can be read, to cut into bands: list the edges with `:edges`, or "
           + "declare both ends in a condition that says nothing else, as in `where 0 <= it <= 100, "
-          + "it != 13`. Write each bound as a number, or as a constant that's set to one, as in "
-          + "`const limit: Usd = 100` and not `Usd(100)`"
+          + "it != 13`. Put it on the field's type or the record itself, and not on a refinement "
+          + "of the record. Write each bound as a number, or as a constant that's set to one, as "
+          + "in `const limit: Usd = 100` and not `Usd(100)`"
       :needs_bands(name) => "{name} is a float, so it has to be cut into bands"
       :no_edges(name) => "{name} has no edges to be cut at"
       :edges_out_of_order(name) => "the edges of {name} don't strictly rise, after any rounding"

@@ -10,6 +10,11 @@ fn bands_of<R: Owned + Copy + Readable>(records: [R], field: Str, count: Size) -
   sampler.strata().map(stratum => "{stratum.name}: {stratum.seen}")
 }
 
+test "a refusal says what to write, and mentions edges" {
+  message = "{stratify.FieldError.no_range("amount")}"
+  expect message.contains(each("`:edges`", "`const limit: Usd = 100`", "not on a refinement"))
+}
+
 type Usd = Decimal(2)
 type Amount = Usd where 0 <= it <= 1_000_000
 
