@@ -257,3 +257,10 @@ test "a refinement's field can be grouped by value, cut at edges and measured" {
   invoices: List<Small> = [Invoice { amount: 3 }, Invoice { amount: 5 }]
   expect other_uses(invoices, "amount") == [("amount = 3", 0.0), ("3 <= amount", 1.0)]
 }
+
+data Transfer { amount: SafeInt }
+
+test "a plain SafeInt has no range to cut" {
+  transfers = [Transfer { amount: 5 }, Transfer { amount: 5_000_000 }]
+  expect bands_of(transfers, "amount", 5) fails :no_range("amount")
+}
