@@ -264,3 +264,46 @@ test "a plain SafeInt has no range to cut" {
   transfers = [Transfer { amount: 5 }, Transfer { amount: 5_000_000 }]
   expect bands_of(transfers, "amount", 5) fails :no_range("amount")
 }
+
+// Each way that a field can hold a number.
+data Wide<T: Owned> { plain: T, optional: T?, boxed: Box<T>, frozen: Frozen<T> }
+
+fn is_never_cut<T: Owned + Copy + stratify.FieldType>(value: T) -> Bool {
+  wide = Wide { plain: value, optional: value, boxed: Box.of(value), frozen: Frozen.of(value) }
+  ranges_of(wide, "plain optional boxed frozen").all(((_, range)) => range == "refused")
+}
+
+type SafeFrom = SafeInt where it >= 0
+type SafeTo = SafeInt where it <= 999
+type SafeMatched = SafeInt where it is 0..=999
+type SafeCalled = SafeInt where is_even(it)
+type SafeId = distinct SafeInt
+type SizeId = distinct Size
+
+test "no band is cut from the limits of a wide type that the prelude declares" {
+  expect is_never_cut<SafeInt>(5) and is_never_cut(SafeId(5))
+  expect is_never_cut<SafeFrom>(5) and is_never_cut<SafeTo>(5)
+  expect is_never_cut<SafeMatched>(5) and is_never_cut<SafeCalled>(4)
+  expect is_never_cut<Size>(5) and is_never_cut(SizeId(5)) and is_never_cut<WideInt>(5)
+}
+
+data Safe {
+  plain: SafeInt = 5,
+  optional: SafeInt? = 5,
+  from: SafeInt = 5,
+  to: SafeInt = 5,
+  amount: SafeInt = 5,
+  joint: SafeFrom = 5,
+  beyond: SafeFrom = 5,
+} where from >= 0, to <= 999, 0 <= amount <= 999, joint <= 999, beyond <= 1 << 60
+
+test "a SafeInt is cut between the ends that are declared, and needs none for anything else" {
+  expect ranges_of(Safe {}, "joint beyond") == [("joint", "0 to 999"), ("beyond", "0 to {1 << 60}")]
+  expect bands_of([Safe {}, Safe { amount: 999 }], "amount", 5)
+    == ["0 <= amount <= 199: 1", "800 <= amount <= 999: 1"]
+
+  field = each("plain", "optional", "from", "to")
+  expect bands_of([Safe {}], field, 5) fails :no_range(_)
+  safes = [Safe {}, Safe { plain: 7, optional: 7, from: 7, to: 7 }]
+  expect other_uses(safes, field) == [("{field} = 5", 0.0), ("3 <= {field}", 1.0)]
+}
