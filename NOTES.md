@@ -17,7 +17,7 @@
 
    The key items aren't in any of them: they give up a slot only when one is needed and no other stratum has more than one.
 7. Once the slots are full, and while there are at most half as many strata as slots, every stratum's sample has at least half its share by size, rounded down, after every record. Key items are left out of this and of rule 6's shares: their stratum isn't counted, and their number comes off the capacity and off all the records seen.
-8. No band is cut from a limit of a 32-bit type that the caller didn't declare, apart from a u32's 0.
+8. No band is cut from a limit of a 32-bit type or a SafeInt that the caller didn't declare, apart from a u32's 0.
 9. While the key items and the other strata together number no more than the capacity, every key item is in the sample, with weight 1. Beyond that, the whole sample is refused.
 10. A value is always in the band that its edges give it, unless its record is a key item.
 11. A plan with a least of 1, given or left out, gives the same sample for the same seed as it did before there was a least. If it has neither edges nor key items, that's also the sample that it gave before there were any.

@@ -50,7 +50,7 @@ You can ask for the sample at any point, and go on adding. The same seed and str
 
 ## Choosing fields
 - `:value(name)` makes a group for each value of a Text, Bool, Char, Date, integer or Decimal, or for each case of a variant.
-- `:bands(name, count)` cuts an integer's, Decimal's or float's range into bands of equal width. The range comes from a `where` on the field's type or on the record, such as `0 <= it < 100`, and if there are several, the narrowest is cut. An 8-bit or 16-bit integer type is a range by itself, and an unsigned type's 0 counts as declared. Any other end has to be declared, so a plain `i32`, `u32` or `Int` fails with `no_range`.
+- `:bands(name, count)` cuts an integer's, Decimal's or float's range into bands of equal width. The range comes from a `where` on the field's type or on the record, such as `0 <= it < 100`, and if there are several, the narrowest is cut. An 8-bit or 16-bit integer type is a range by itself, and an unsigned type's 0 counts as declared. Any other end has to be declared, so a plain `i32`, `u32`, `SafeInt` or `Int` fails with `no_range`.
 - `:edges(name, ["100", "500", "2000"])` cuts an integer, a Decimal or a float at edges that you list, and needs no declared range. Three edges make four bands, counted from 0: below the first, between neighbors, and from the last up. A value on an edge is in the upper band, infinities are in the outer ones, and NaN goes with the missing values.
 - `spread_of` names the number whose total or mean you want to estimate. With `none`, slots go by size alone.
 

@@ -189,6 +189,11 @@ pub Int is FieldType {
   fn field_value(self) -> Value { :exact(self) }
 }
 
+pub SafeInt is FieldType {
+  fn kind() -> Kind { integers(none, none) }
+  fn field_value(self) -> Value { :exact(self) }
+}
+
 pub i128 is FieldType {
   fn kind() -> Kind { integers(none, none) }
   fn field_value(self) -> Value { :exact(self) }
