@@ -604,3 +604,16 @@ test "over many seeds, each record of a stratum that's kept at the least is samp
       < 4.5 * (F64(runs) * chance * (1.0 - chance)).sqrt()
   }
 }
+
+// So many regions of five 25s each, and then one that has nearly all the records.
+fn small_and_main(small: Size) -> List<Payment> {
+  List.filled_by(5 * small, at => Payment { region: "{at / 5}", amount: 25 })
+    + List.filled_by(50_000, at => Payment { region: "main", amount: 7919 * at % 1000 })
+}
+
+test "the main stratum isn't given up for the least, however many small ones there are" {
+  (small, main_slots) = each((50, 50), (60, 40))
+  sampler = with_least(small_and_main(small), regions_plan(100, each(1, 2)), 5)
+  expect sampler.strata().map(stratum => stratum.slots) == List.filled(small, 1) + [main_slots]
+  expect shortfalls(sampler) == List.filled(small, Size(4)) + [0]
+}
