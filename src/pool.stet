@@ -135,6 +135,14 @@ pub fn Pool.add(
 
   claim if (old self).none_is_short() and @has_room() { @none_is_short() }
 
+  // However many strata there are, none goes under half its share while another could give way.
+  claim every at, stratum in @strata {
+    if 1 <= stratum.size() < wanted(old @strata, position, at).size {
+      not falls_short(stratum.seen(), stratum.size() + 1, @load())
+        or every other in 0..@strata.size { other == at or not @has_spare(other) }
+    }
+  }
+
   // Only this stratum may gain a slot, and only the donor gives one up.
   claim every at, stratum in @strata {
     stratum.reservoir.counts()
@@ -247,6 +255,16 @@ fn cheapest_donor<T: Owned>(
   }
 
   donor
+}
+
+spec fn Pool.load(self) -> Load { shared_load(@capacity, @seen, @key_items) }
+
+// Whether a stratum could give up a slot, and still have one and half its share by size.
+spec fn Pool.has_spare(self, at: Int) -> Bool {
+  stratum = @strata.get(at) else return false
+  not stratum.is_key
+    and stratum.size() >= 2
+    and not falls_short(stratum.seen(), stratum.size(), @load())
 }
 
 spec fn Stratum.rank(self, least: Least, load: Load, promises_half: Bool) -> Rank? {

@@ -325,3 +325,54 @@ test "no stratum is short while there has been room" (
     expect pool.strata.all(stratum => stratum.size() >= min(least, stratum.seen()))
   }
 }
+
+// A slot that a stratum other than the key items' lost when another grew. `slots` is what that left
+// it, and `most_elsewhere` is the most that any other had while having one to spare.
+data Eviction { slots: Int, has_half_share: Bool, most_elsewhere: Int? }
+
+fn evictions(stream: [Arrival], capacity: Capacity, least: Least) -> List<Eviction> {
+  var pool = Pool<Int>.new(capacity, least), rng = random.new(1), found = List<Eviction>()
+  for id, arrival in stream {
+    before = pool.strata.map(stratum => stratum.size())
+    pool.add(arrival.stratum, arrival.is_key, id, arrival.measurement, edit rng)
+    for at, size in before {
+      loser = pool.strata[at]
+      if loser.is_key or loser.size() >= size { continue }
+      with_spare = pool.strata.filter(other => {
+        other.size() >= 2 and not other.is_key and is_half_share(pool, other, other.size() - 1)
+      })
+
+      found.push(Eviction {
+        slots: loser.size(),
+        has_half_share: is_half_share(pool, loser, loser.size()),
+        most_elsewhere: with_spare.map(other => Int(other.size())).max(),
+      })
+    }
+  }
+
+  found
+}
+
+fn is_half_share(pool: Pool<Int>, stratum: Stratum<Int>, slots: Int) -> Bool {
+  2 * slots * (pool.seen - pool.key_items) >= (pool.capacity - pool.key_items) * stratum.seen()
+}
+
+// A large stratum, and then so many small ones that there may not be room for their leasts.
+fn crowded(stretches: [Stretch], key: Few?) -> List<Arrival> {
+  large = Stretch { first: 0, others: 0, length: 60, swing: 1 }
+  with_key(stream_from([large] + stretches), key)
+}
+
+test "however many strata there are, none goes under half its share while another could give way" (
+  stretches: Stretches,
+  extra: Slots,
+  key: Few,
+  more: Few,
+) {
+  stream = crowded(stretches, each(none, key % 4))
+  strata = Set.of(stream.map(arrival => arrival.stratum)).size
+  capacity = each(extra, strata + 1 + extra / 10, 2 * strata - 1)
+  for eviction in evictions(stream, capacity, each(1, 2, 3 + more)) {
+    expect eviction.has_half_share or eviction.most_elsewhere is none
+  }
+}
