@@ -1,7 +1,7 @@
 # Notes
 
 ## Open questions about the spec
-- Should the least outrank half a share by size (rule 7) where there aren't slots for both? The ticket doesn't name that rule, so it's kept, and "room" allows for it. With 40 slots and a least of 5, a stratum of 1,000 and seven of 5 could have 5 slots each. Instead the large one keeps 20, and the others are 15 short between them. Room counts the half share rounded up, since a stratum that's left with less can fall under rule 7's number as it grows. That can cost the others one more slot for each such stratum.
+None.
 
 ## Rules that must always hold
 1. Within a stratum, every record seen has the same chance of being in the sample, however often slots have moved. That goes for the key items' stratum too.
@@ -11,7 +11,6 @@
 5. A stratum's weights add up to the number of records seen in it.
 6. A slot is always taken from the stratum where Neyman allocation values it least, in the first of these groups that has any:
    - those with more than the least, and one to spare (as README.md defines that)
-   - those with more than the least, but only if the strata are too many for rule 7
    - those with one to spare
    - those with more than one
 
@@ -47,5 +46,6 @@
 - A band's name gives an edge as the field would print it. An integer's or a Decimal's that's too large for an i128, counted in the field's smallest unit, is given as the plan wrote it.
 - Infinity is at or above any high limit, and minus infinity is at or below any low one.
 - The key items' stratum takes its place among the others when its first record comes. If it's the first, the empty slots are counted with it.
+- Room counts a half share rounded up, since a stratum that's left with less can fall under rule 7's number as it grows.
 - The key items' stratum, and one that has no slot, report how short they are as any other does. So a stratum can be short with a least of 1.
 - A short stratum doesn't make `sample()` fail.

@@ -153,9 +153,9 @@ Without the least, the fees would have one slot. The capacity stays as you gave 
 **When there's room.** A capacity of twice the least for each stratum, plus one for each key item, is always enough. Less often will do. There's room if the capacity covers all of these:
 - A slot for each key item.
 - For each other stratum, the least or the number that it has seen, whichever is smaller.
-- Any more that a stratum needs to have half its share by size (defined below), rounded up. This only counts while those strata are at most half as many as the slots that key items leave.
+- Any more that a stratum needs to have half its share by size (defined below), rounded up.
 
-So key items and half shares come before the least. With 40 slots and a least of 5, a stratum of 1,000 keeps 20 slots, even if that leaves seven strata of 5 only 20 between them. There has to have been room after every record so far, since a record that was dropped can't be brought back.
+So key items and half shares come before the least, however many strata there are. With 40 slots and a least of 5, a stratum of 1,000 keeps 20 slots, even if that leaves seven strata of 5 only 20 between them. There has to have been room after every record so far, since a record that was dropped can't be brought back.
 
 **Where there isn't, nothing fails,** so look at each stratum's `short`. That's the least or the number that it has seen, whichever is smaller, minus the number in its sample, and never below 0. The sample is still fair, and its weights are still right.
 
@@ -164,7 +164,7 @@ A new stratum takes a slot from the stratum that Neyman allocation values least 
 
 A stratum's *share by size* is the capacity, times the records seen in it, divided by all the records seen. It has a slot to spare only if, without that slot, it would still have at least one, and at least half its share by size. If none has one to spare, as can happen when the strata are more than half as many as the slots, the choice is among all that have more than one. This goes for every plan, whether or not it names a spread.
 
-With a least above 1, the choice is first among the strata that have both a slot to spare and more than the least. If there are none, and the strata are more than half as many as the slots that key items leave, it's among all that have more than the least. Failing that, it's made as above, and leaves a stratum short.
+With a least above 1, the choice is first among the strata that have both a slot to spare and more than the least. Failing that, it's made as above, and leaves a stratum short.
 
 Shares by size leave key items out: their number comes off the capacity, and off all the records seen. The key items give up a slot only when one is needed and no other stratum has more than one.
 

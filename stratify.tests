@@ -564,8 +564,8 @@ test "half a share by size comes before the least, if there aren't slots for bot
   expect sampler.strata()[1..].all(stratum => stratum.slots + stratum.short == 5)
 }
 
-test "the least comes first once the strata are too many to be promised half their shares" {
-  (singles, first, last) = each((8, 10, 2), (9, 8, 3))
+test "half a share comes before the least even if the strata are over half as many as the slots" {
+  (singles, first, last) = each((8, 10, 2), (9, 10, 1))
   payments = one_to(1000, "a") + small_regions(singles, 1) + one_to(3, "b")
   expect with_least(payments, regions_plan(20), 3).strata().map(stratum => stratum.slots)
     == [first] + List.filled(singles, 1) + [last]

@@ -38,108 +38,81 @@ pub proof fn wait_holds(seen: Size, slots: Size, load: Load, later: Load) {
 // What a stratum would lose by giving up a slot, and whether it would still have the least.
 pub data Stake { loss: Loss, is_above_least: Bool }
 
-// The strata that have more than the least are ranked apart from the rest, since which of the two
-// goes first changes as strata appear. In each ranking, a stratum that's waiting for a slot to
-// spare comes after all that have one.
-pub type Donors { above_least: Ranking, rest: Ranking, pub readonly waits: Alarms }
-  claim @above_least.costs.size == @waits.levels.size and @rest.costs.size == @waits.levels.size
-  claim every at, level in @waits.levels {
-    (@above_least.costs[at] is none or @rest.costs[at] is none)
-      and if (@above_least.costs[at] else @rest.costs[at]) is some(cost) {
-        cost.0 == (level is not none)
-      }
+// Half a share by size comes before the least, which counts for nothing once a stratum has no slot
+// to spare.
+pub fn Stake.cost(self, has_none_spare: Bool) -> Cost {
+  (has_none_spare, not has_none_spare and not @is_above_least, @loss)
+}
+
+// A stratum that can't give up a slot has no stake. One that's waiting has none to spare.
+pub type Donors { pub readonly stakes: List<Stake?>, pub readonly waits: Alarms, ranking: Ranking }
+  claim @waits.levels.size == @stakes.size and @ranking.costs.size == @stakes.size
+  claim every at, stake in @stakes {
+    @ranking.costs[at] == stake.map(held => held.cost(@waits.levels[at] is not none))
   }
 
 pub fn Donors.new() -> Donors {
-  Donors { above_least: Ranking.new(), rest: Ranking.new(), waits: Alarms.new() }
-}
-
-pub fn Donors.stake(self, at: Int) -> Stake? {
-  if (try @above_least.costs.get(at)) is some(cost) {
-    return Stake { loss: cost.1, is_above_least: true }
-  }
-
-  @rest.costs[at].map(cost => Stake { loss: cost.1, is_above_least: false })
+  Donors { stakes: [], waits: Alarms.new(), ranking: Ranking.new() }
 }
 
 // Adds a stratum that has no slots.
 pub fn Donors.push(edit self) {
-  claim @waits.levels == old @waits.levels + [none]
-  claim every at in 0..@waits.levels.size { @stake(at) == (old self).stake(at) }
+  claim @stakes == old @stakes + [none] and @waits.levels == old @waits.levels + [none]
 
-  @above_least.push()
-  @rest.push()
+  @stakes.push(none)
   @waits.push()
+  @ranking.push()
 }
 
 pub fn Donors.set(edit self, position: Size, stake: Stake?, wait: FiniteLoad?) {
-  require position < @waits.levels.size
-  claim @waits.levels.size == old @waits.levels.size
+  require position < @stakes.size
+  claim @stakes.size == old @stakes.size
   claim every at, level in @waits.levels {
     if at == position {
-      level == wait and @stake(at) == stake
+      level == wait and @stakes[at] == stake
     } else {
-      level == (old @waits.levels)[at] and @stake(at) == (old self).stake(at)
+      level == (old @waits.levels)[at] and @stakes[at] == (old @stakes)[at]
     }
   }
 
-  cost = stake.map(held => (wait is not none, held.loss))
-  is_above_least = stake is some(held) and held.is_above_least
-  @above_least.set(position, if is_above_least { cost } else { none })
-  @rest.set(position, if is_above_least { none } else { cost })
+  @stakes[position] = stake
   @waits.set(position, wait)
+  @ranking.set(position, stake.map(held => held.cost(wait is not none)))
 }
 
 // Ends the waits that are over, now that the pool has this load.
 pub fn Donors.release(edit self, load: Load) {
-  claim @waits.levels.size == old @waits.levels.size
+  claim @stakes.size == old @stakes.size
   claim every at, level in old @waits.levels {
     @waits.levels[at] == (if is_due(level, load) { none } else { level })
-      and @stake(at) == (old self).stake(at)
+      and @stakes[at] == (old @stakes)[at]
   }
 
   while @waits.due(load) is some(due) {
     invariant every at, level in old @waits.levels {
       (@waits.levels[at] == level or (is_due(level, load) and @waits.levels[at] == none))
-        and @stake(at) == (old self).stake(at)
+        and @stakes[at] == (old @stakes)[at]
     }
 
-    @set(due, @stake(due), none)
+    @set(due, @stakes[due], none)
   }
 }
 
-// The lowest rank gives up a slot first. Half a share comes before the least while it's promised,
-// and after it from then on.
-pub type Rank = (Bool, Bool, Cost)
-
-pub spec fn Stake.rank(self, has_none_spare: Bool, promises_half: Bool) -> Rank {
-  (promises_half and has_none_spare, not @is_above_least, (has_none_spare, @loss))
-}
-
-// Returns none only if no stratum has several slots. `promises_half` says whether the strata are
-// few enough that each must keep half its share by size.
-pub fn Donors.cheapest(self, promises_half: Bool) -> Size? {
-  claim if result is some(donor) { donor < @waits.levels.size and @stake(donor) is not none }
+// Returns none only if no stratum has several slots.
+pub fn Donors.cheapest(self) -> Size? {
+  claim if result is some(donor) { donor < @stakes.size and @stakes[donor] is not none }
   claim every at, level in @waits.levels {
-    if @stake(at) is some(stake) {
+    if @stakes[at] is some(stake) {
       result is some(donor)
-        and @stake(donor) is some(lowest)
+        and @stakes[donor] is some(lowest)
         and gives_way(
-          lowest.rank(@waits.levels[donor] is not none, promises_half),
+          lowest.cost(@waits.levels[donor] is not none),
           donor,
-          stake.rank(level is not none, promises_half),
+          stake.cost(level is not none),
           at,
         )
     }
   }
 
-  above = @above_least.donor() else return @rest.donor()?.position
-  if promises_half
-      and not above.has_spare()
-      and @rest.donor() is some(other)
-      and other.has_spare() {
-    return other.position
-  }
-
-  above.position
+  @ranking.donor()?.position
 }

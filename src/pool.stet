@@ -8,10 +8,10 @@ part proofs/fixed_sizes, proofs/half_share, proofs/room
 
 import random
 import ./dice { Dice }
-import ./donors { Donors, Rank, Stake, falls_short, wait_holds, wait_to_spare }
+import ./donors { Donors, Stake, falls_short, wait_holds, wait_to_spare }
 import ./load { FiniteLoad, Load }
 import ./neyman { Spread, loss_of_slot }
-import ./ranking { gives_way }
+import ./ranking { Cost, gives_way }
 import ./reservoir { Counts, Reservoir }
 
 pub type Capacity = Int where it >= 1
@@ -193,10 +193,7 @@ pub fn Pool.add(
 
   @strata[donor].reservoir.evict(edit dice)
   @donors.set(donor, @strata[donor].stake(@least), @strata[donor].wait(load))
-  spec promises_half = 2 * other_strata(@strata.size, @key) <= load.slots
-  prove every at, stratum in grown {
-    @rank_at(at, stratum.size()) == stratum.rank(@least, load, promises_half)
-  }
+  prove every at, stratum in grown { @rank_at(at, stratum.size()) == stratum.rank(@least, load) }
 
   prove every at in 0..@strata.size { @is_donor(old @strata, position, at) == (at == donor) }
 }
@@ -230,19 +227,16 @@ fn cheapest_donor<T: Owned>(
   }
 
   claim every at, stratum in strata {
-    if stratum.rank(least, load, are_few) is some(rank) {
-      strata[result].rank(least, load, are_few) is some(lowest)
-        and gives_way(lowest, result, rank, at)
+    if stratum.rank(least, load) is some(rank) {
+      strata[result].rank(least, load) is some(lowest) and gives_way(lowest, result, rank, at)
     }
   }
 
-  promises_half = 2 * other_strata(strata.size, key) <= load.slots
-  donor = donors.cheapest(promises_half)
-    else key
-    else panic("with more records than strata, one has several slots")
+  donor =
+    donors.cheapest() else key else panic("with more records than strata, one has several slots")
   proof if key == donor {
     no_surplus_if_one_each(strata, donor)
-  } else if promises_half and falls_short(strata[donor].seen(), strata[donor].size(), load) {
+  } else if are_few and falls_short(strata[donor].seen(), strata[donor].size(), load) {
     many_strata_if_none_spare(strata, key, load)
   }
 
@@ -250,8 +244,8 @@ fn cheapest_donor<T: Owned>(
     room_if_few_strata(strata, key, least, load)
   }
 
-  proof if not strata[donor].has_extra(least, load, promises_half) {
-    within_needs_if_none_has_extra(strata, key else -1, least, load, promises_half)
+  proof if not strata[donor].has_extra(least, load) {
+    within_needs_if_none_has_extra(strata, key else -1, least, load)
   }
 
   donor
@@ -267,8 +261,8 @@ spec fn Pool.has_spare(self, at: Int) -> Bool {
     and not falls_short(stratum.seen(), stratum.size(), @load())
 }
 
-spec fn Stratum.rank(self, least: Least, load: Load, promises_half: Bool) -> Rank? {
-  (try @stake(least)).rank(falls_short(@seen(), @size(), load), promises_half)
+spec fn Stratum.rank(self, least: Least, load: Load) -> Cost? {
+  (try @stake(least)).cost(falls_short(@seen(), @size(), load))
 }
 
 spec fn is_ranked<T: Owned>(
@@ -277,8 +271,8 @@ spec fn is_ranked<T: Owned>(
   least: Least,
   load: Load,
 ) -> Bool {
-  donors.waits.levels.size == strata.size and every at, stratum in strata {
-    donors.stake(at) == stratum.stake(least) and donors.waits.levels[at] == stratum.wait(load)
+  donors.stakes.size == strata.size and every at, stratum in strata {
+    donors.stakes[at] == stratum.stake(least) and donors.waits.levels[at] == stratum.wait(load)
   }
 }
 
@@ -322,12 +316,11 @@ spec fn Pool.is_donor(self, before: [Stratum<T>], position: Int, at: Int) -> Boo
   }
 }
 
-spec fn Pool.rank_at(self, at: Int, slots: Int) -> Rank? {
+spec fn Pool.rank_at(self, at: Int, slots: Int) -> Cost? {
   if @key == at { return none }
   stratum = try @strata.get(at)
   loss = try loss_of_slot(stratum.seen(), stratum.spread.deviation, try Size.of(slots))
   load = Load { records: @seen - @key_items, slots: @capacity - @key_items }
-  has_none_spare = falls_short(stratum.seen(), slots, load)
-  promises_half = 2 * other_strata(@strata.size, @key) <= load.slots
-  (promises_half and has_none_spare, slots <= @least, (has_none_spare, loss))
+  if falls_short(stratum.seen(), slots, load) { return (true, false, loss) }
+  (false, slots <= @least, loss)
 }

@@ -247,14 +247,7 @@ fn add_to_model(edit model: List<Modeled>, capacity: Capacity, least: Least, arr
     F64(model[at].slots() - 1) >= share / 2.0
   })
 
-  above_least = with_several.filter(at => model[at].slots() > least)
-  promises_half = 2 * model.count(stratum => not stratum.is_key) <= capacity - key_items
-  groups = [
-    above_least.filter(at => with_spare.has(at)),
-    if promises_half { List<Int>() } else { above_least },
-    with_spare,
-  ]
-
+  groups = [with_spare.filter(at => model[at].slots() > least), with_spare]
   candidates = groups.first_where(group => not group.is_empty()) else with_several
   cheapest = candidates.min_by(at => {
     loss = loss_of_slot(model[at].seen, model[at].spread.deviation, model[at].slots())
@@ -292,15 +285,7 @@ test "the slots are the model's after every record" (
 fn is_roomy(strata: [Stratum<Int>], capacity: Capacity, least: Least) -> Bool {
   counts = strata.filter(stratum => not stratum.is_key).map(stratum => Int(stratum.seen()))
   slots = capacity - (strata.sum(stratum => stratum.seen()) - counts.sum())
-  slots >= counts.sum(seen => {
-    half_share = if 2 * counts.size <= slots {
-      (slots * seen).ceil_div(2 * counts.sum())
-    } else {
-      0
-    }
-
-    max(min(least, seen), half_share)
-  })
+  slots >= counts.sum(seen => max(min(least, seen), (slots * seen).ceil_div(2 * counts.sum())))
 }
 
 test "no stratum is short while there has been room" (

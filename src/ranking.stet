@@ -3,14 +3,12 @@
 
 import ./neyman { Loss }
 
-// Whether a stratum would fall short of half its share by size, and then what it would lose. One
-// that can't give up a slot at all has no cost.
-pub type Cost = (Bool, Loss)
+// Whether a stratum would fall short of half its share by size, whether it would of the least, and
+// then what it would lose. One that can't give up a slot at all has no cost.
+pub type Cost = (Bool, Bool, Loss)
 
 // Of two strata with the same cost, the one that appeared later gives way.
 pub data Donor { position: Size, cost: Cost }
-
-pub fn Donor.has_spare(self) -> Bool { not @cost.0 }
 
 // The strata form a binary tree, in which 2i + 1 and 2i + 2 are below i. `cheapest[i]` is the best
 // donor among i and all that's below it.
@@ -87,12 +85,7 @@ fn cheaper(first: Donor?, second: Donor?) -> Donor? {
 }
 
 // Whether the stratum at `position` should give up a slot no later than the one at `other`.
-pub spec fn gives_way<C: Exact + Ordered>(
-  cost: C,
-  position: Int,
-  other_cost: C,
-  other: Int,
-) -> Bool {
+pub spec fn gives_way(cost: Cost, position: Int, other_cost: Cost, other: Int) -> Bool {
   cost < other_cost or (cost == other_cost and position >= other)
 }
 

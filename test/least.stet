@@ -26,15 +26,14 @@ fn is_short_by(capacity: Size, expected: Int) -> Bool {
     "{capacity} slots: the first stratum has {strata[0].slots}, and the others are {short} short"
   )
   half_share = capacity * strata[0].seen / (2 * sampler.seen())
-  short == expected
-    and (capacity < 2 * sensors or strata[0].slots >= half_share)
-    and sampler.sample().size == capacity
+  short == expected and strata[0].slots >= half_share and sampler.sample().size == capacity
 }
 
 fn main() -> u8 {
-  // In the second, half of the first stratum's share is 125,001. In the third it isn't promised.
+  // In the second, half of the first stratum's share is 125,001. In the third it's 41,667 after the
+  // eighth round, which is the last in which another is due a slot.
   is_right = is_short_by(1_000_000, 0)
     and is_short_by(500_000, 125_001 - least)
-    and is_short_by(150_000, sensors * least - 150_000)
+    and is_short_by(150_000, (sensors - 1) * least - (150_000 - 41_667))
   if is_right { 0 } else { 1 }
 }

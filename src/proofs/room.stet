@@ -13,33 +13,23 @@ pub spec fn Pool.has_room(self) -> Bool {
 }
 
 spec fn fits<T: Owned>(strata: [Stratum<T>], key: Size?, least: Least, load: Load) -> Bool {
-  others = other_strata(strata.size, key)
-  others <= load.slots and all_needed(strata, least, load, 2 * others <= load.slots) <= load.slots
+  other_strata(strata.size, key) <= load.slots and all_needed(strata, least, load) <= load.slots
 }
 
-spec fn all_needed<T: Owned>(
-  strata: [Stratum<T>],
-  least: Least,
-  load: Load,
-  promises_half: Bool,
-) -> Int {
-  strata.sum(stratum => if stratum.is_key {
-    0
-  } else {
-    needed(stratum.seen(), least, load, promises_half)
-  })
+spec fn all_needed<T: Owned>(strata: [Stratum<T>], least: Least, load: Load) -> Int {
+  strata.sum(stratum => if stratum.is_key { 0 } else { needed(stratum.seen(), least, load) })
 }
 
-// A stratum needs the least, or all that it has seen if that's fewer. While it's promised half its
-// share by size, it also needs that, rounded up.
-spec fn needed(seen: Int, least: Int, load: Load, promises_half: Bool) -> Int {
-  if not promises_half or load.records == 0 { return min(least, seen) }
+// A stratum needs the least, or all that it has seen if that's fewer. It also needs half its share
+// by size, rounded up.
+spec fn needed(seen: Int, least: Int, load: Load) -> Int {
+  if load.records == 0 { return min(least, seen) }
   max(min(least, seen), (load.slots * seen).ceil_div(2 * load.records))
 }
 
 // Whether a stratum could give up a slot and still have what it needs.
-spec fn Stratum.has_extra(self, least: Least, load: Load, promises_half: Bool) -> Bool {
-  not @is_key and @size() > least and not (promises_half and falls_short(@seen(), @size(), load))
+spec fn Stratum.has_extra(self, least: Least, load: Load) -> Bool {
+  not @is_key and @size() > least and not falls_short(@seen(), @size(), load)
 }
 
 proof fn within_needs_if_none_has_extra<T: Owned>(
@@ -47,32 +37,29 @@ proof fn within_needs_if_none_has_extra<T: Owned>(
   key: Int,
   least: Least,
   load: Load,
-  promises_half: Bool,
 ) {
   require every at, stratum in strata {
-    stratum.is_key == (at == key) and not stratum.has_extra(least, load, promises_half)
+    stratum.is_key == (at == key) and not stratum.has_extra(least, load)
   }
 
   require strata.sum(stratum => stratum.seen()) <= load.records + seen_at(strata, key)
 
   claim strata.sum(stratum => stratum.size())
-    <= all_needed(strata, least, load, promises_half) + seen_at(strata, key)
+    <= all_needed(strata, least, load) + seen_at(strata, key)
 
   decreases strata.size
 
   if strata.last() is some(last) {
-    if not last.is_key {
-      within_need(last.seen(), last.size(), least, load, promises_half)
-    }
+    if not last.is_key { within_need(last.seen(), last.size(), least, load) }
 
-    within_needs_if_none_has_extra(strata[..strata.size - 1], key, least, load, promises_half)
+    within_needs_if_none_has_extra(strata[..strata.size - 1], key, least, load)
   }
 }
 
-proof fn within_need(seen: Size, slots: Size, least: Least, load: Load, promises_half: Bool) {
-  require slots <= seen, slots <= least or (promises_half and falls_short(seen, slots, load))
+proof fn within_need(seen: Size, slots: Size, least: Least, load: Load) {
+  require slots <= seen, slots <= least or falls_short(seen, slots, load)
   require load.records > 0 or seen == 0
-  claim slots <= needed(seen, least, load, promises_half)
+  claim slots <= needed(seen, least, load)
 }
 
 // There's always room if the strata's leasts come to at most half of the slots that they share.
@@ -90,7 +77,7 @@ proof fn room_if_few_strata<T: Owned>(strata: [Stratum<T>], key: Size?, least: L
 // Beyond the least each, strata need at most half their shares.
 proof fn needs_beyond_leasts<T: Owned>(strata: [Stratum<T>], key: Int, least: Least, load: Load) {
   spec beyond =
-    all_needed(strata, least, load, true) - least * (strata.size - Int(0 <= key < strata.size))
+    all_needed(strata, least, load) - least * (strata.size - Int(0 <= key < strata.size))
 
   require load.slots >= 0, every at, stratum in strata { stratum.is_key == (at == key) }
 
