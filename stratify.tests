@@ -617,3 +617,37 @@ test "the main stratum isn't given up for the least, however many small ones the
   expect sampler.strata().map(stratum => stratum.slots) == List.filled(small, 1) + [main_slots]
   expect shortfalls(sampler) == List.filled(small, Size(4)) + [0]
 }
+
+fn slots_of(sampler: Sampler<Payment>) -> List<Int> {
+  sampler.strata().map(stratum => stratum.slots)
+}
+
+test "without room, the strata share the shortfall" {
+  payments = one_to(100, "a") + one_to(100, "b") + fees
+  sampler = with_least(payments, regions_plan(12, each(1..=3)), 5)
+  expect slots_of(sampler) == [4, 4, 4] and shortfalls(sampler) == [1, 1, 1]
+}
+
+test "a least that's too large doesn't leave a stratum fewer than one that just fits" {
+  plan = regions_plan(40, each(1..=3))
+  payments = one_to(1000, "sales") + fees[..20]
+  expect slots_of(with_least(payments, plan, each(20, 40, Int.max_value()))) == [20, 20]
+  expect shortfalls(with_least(payments, plan, 40)) == [20, 0]
+
+  large = List.filled(6, Payment { region: "sales", amount: 5000 })
+  key_items = KeyItems { field: "amount", high: "5000" }
+  expect slots_of(with_least(payments + large, Plan { ..plan, key_items }, 40)) == [17, 17, 6]
+}
+
+test "an audit with too many strata for the least leaves none with one record" {
+  payments = List.filled_by(50_000, at => Payment {
+    region: "{(at + at / 10_000) % 7}",
+    amount: 1_000_000 / (1 + 7919 * at % 10_000),
+  })
+
+  by: List<By> = [:value("region"), :edges("amount", ["1000", "5000", "20000", "50000"])]
+  sampler = with_least(payments, Plan { ..regions_plan(200, each(1, 2)), by }, 5)
+  expect slots_of(sampler).sorted() == List.filled(3, 3) + List.filled(25, 4) + List.filled(7, 13)
+  expect sampler.strata().all(stratum => (stratum.slots == 13) == (stratum.labels[1] == :band(0)))
+  expect shortfalls(sampler).sum() == 31
+}
