@@ -143,6 +143,15 @@ pub fn Pool.add(
     }
   }
 
+  // None gives up a slot that it needs for the least while one that has more could spare one.
+  claim every at, stratum in @strata {
+    if 1 <= stratum.size() < min(@least, wanted(old @strata, position, at).size) {
+      every other in 0..@strata.size {
+        not @has_spare(other) or @strata[other].size() <= stratum.size() + 1
+      }
+    }
+  }
+
   // Only this stratum may gain a slot, and only the donor gives one up.
   claim every at, stratum in @strata {
     stratum.reservoir.counts()

@@ -361,3 +361,19 @@ test "however many strata there are, none goes under half its share while anothe
     expect eviction.has_half_share or eviction.most_elsewhere is none
   }
 }
+
+test "no stratum is left short while one with more slots could give way" (
+  stretches: Stretches,
+  extra: Slots,
+  key: Few,
+  more: Few,
+) {
+  stream = crowded(stretches, each(none, key % 4))
+  strata = Set.of(stream.map(arrival => arrival.stratum)).size
+  least = each(2, 3 + more, 1000)
+  for eviction in evictions(stream, each(extra, 3 * strata + extra / 10), least) {
+    if eviction.slots < least and eviction.most_elsewhere is some(most) {
+      expect most <= eviction.slots + 1
+    }
+  }
+}
