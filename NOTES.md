@@ -11,10 +11,10 @@ None.
 5. A stratum's weights add up to the number of records seen in it.
 6. A slot is always taken from the stratum where Neyman allocation values it least, in the first of these groups that has any:
    - those with more than the least, and one to spare (as README.md defines that)
-   - those with one to spare
+   - those that have the most slots, of the strata with one to spare
    - those with more than one
 
-   The key items aren't in any of them: they give up a slot only when one is needed and no other stratum has more than one.
+   A stratum that's due a slot counts it as its own. The key items aren't in any of them: they give up a slot only when one is needed and no other stratum has more than one.
 7. Once the slots are full, and while there are at most half as many strata as slots, every stratum's sample has at least half its share by size, rounded down, after every record. Key items are left out of this and of rule 6's shares: their stratum isn't counted, and their number comes off the capacity and off all the records seen.
 8. No band is cut from a limit of a 32-bit type or a SafeInt that the caller didn't declare, apart from a u32's 0.
 9. While the key items and the other strata together number no more than the capacity, every key item is in the sample, with weight 1. Beyond that, the whole sample is refused.

@@ -157,14 +157,14 @@ Without the least, the fees would have one slot. The capacity stays as you gave 
 
 So key items and half shares come before the least, however many strata there are. With 40 slots and a least of 5, a stratum of 1,000 keeps 20 slots, even if that leaves seven strata of 5 only 20 between them. There has to have been room after every record so far, since a record that was dropped can't be brought back.
 
-**Where there isn't, nothing fails,** so look at each stratum's `short`. That's the least or the number that it has seen, whichever is smaller, minus the number in its sample, and never below 0. The sample is still fair, and its weights are still right.
+**Where there isn't, nothing fails,** so look at each stratum's `short`. That's the least or the number that it has seen, whichever is smaller, minus the number in its sample, and never below 0. The shortfall is shared, so with 12 slots and a least of 5, three strata of 100 have 4 each. The sample is still fair, and its weights are still right.
 
 ## How it stays fair
 A new stratum takes a slot from the stratum that Neyman allocation values least among those with one to spare, which evicts a random record. Slots go on moving in that way as sizes and spreads change.
 
 A stratum's *share by size* is the capacity, times the records seen in it, divided by all the records seen. It has a slot to spare only if, without that slot, it would still have at least one, and at least half its share by size. If none has one to spare, as can happen when the strata are more than half as many as the slots, the choice is among all that have more than one. This goes for every plan, whether or not it names a spread.
 
-With a least above 1, the choice is first among the strata that have both a slot to spare and more than the least. Failing that, it's made as above, and leaves a stratum short.
+With a least above 1, the choice is first among the strata that have both a slot to spare and more than the least. If there are none, it's among those that have the most slots, of the strata with one to spare, so that the shortfall is shared. If none has one to spare, it's made as above. A stratum that's due a slot counts it as its own.
 
 Shares by size leave key items out: their number comes off the capacity, and off all the records seen. The key items give up a slot only when one is needed and no other stratum has more than one.
 

@@ -581,12 +581,12 @@ test "room allows for half a share rounded up, since the stratum may go on growi
 
 test "a stratum that was left short doesn't get its records back when there's room again" {
   var sampler = with_least(one_to(1000, "a") + small_regions(5, 5), regions_plan(40), 5)
-  before = shortfalls(sampler)
-  expect before.sum() == 5
+  expect shortfalls(sampler) == [0, 1, 1, 1, 1, 1]
 
-  // The two large strata now need 10 slots each, and the four small ones 5.
+  // The two large strata now need 10 slots each, and the four small ones 5. Only the one that gets
+  // more records can make up its shortfall.
   for payment in one_to(1000, "0") { sampler.add(payment) }
-  expect shortfalls(sampler) == before
+  expect shortfalls(sampler) == [0, 0, 1, 1, 1, 1]
 }
 
 test "over many seeds, each record of a stratum that's kept at the least is sampled equally often" {

@@ -35,13 +35,14 @@ pub proof fn wait_holds(seen: Size, slots: Size, load: Load, later: Load) {
   claim wait_to_spare(seen, slots, later) == if is_due(wait, later) { none } else { wait }
 }
 
-// What a stratum would lose by giving up a slot, and whether it would still have the least.
-pub data Stake { loss: Loss, is_above_least: Bool }
+// What a stratum would lose by giving up a slot, and how far below the least that would leave it.
+pub data Stake { loss: Loss, below_least: Int }
 
-// Half a share by size comes before the least, which counts for nothing once a stratum has no slot
-// to spare.
+// Strata with a slot to spare go first. Of those, any that have more than the least tie on
+// `below_least`, and the rest follow from the most slots down, so that a shortfall is shared. Among
+// those with none to spare, the least counts for nothing.
 pub fn Stake.cost(self, has_none_spare: Bool) -> Cost {
-  (has_none_spare, not has_none_spare and not @is_above_least, @loss)
+  (has_none_spare, if has_none_spare { 0 } else { @below_least }, @loss)
 }
 
 // A stratum that can't give up a slot has no stake. One that's waiting has none to spare.

@@ -25,7 +25,7 @@ pub fn Stratum.size(self) -> Size { @reservoir.size() }
 fn Stratum.stake(self, least: Least) -> Stake? {
   if @is_key { return none }
   loss = try loss_of_slot(@seen(), @spread.deviation, @size())
-  Stake { loss, is_above_least: @size() > least }
+  Stake { loss, below_least: max(least - (@size() - 1), 0) }
 }
 
 fn Stratum.wait(self, load: Load) -> FiniteLoad? {
@@ -330,6 +330,6 @@ spec fn Pool.rank_at(self, at: Int, slots: Int) -> Cost? {
   stratum = try @strata.get(at)
   loss = try loss_of_slot(stratum.seen(), stratum.spread.deviation, try Size.of(slots))
   load = Load { records: @seen - @key_items, slots: @capacity - @key_items }
-  if falls_short(stratum.seen(), slots, load) { return (true, false, loss) }
-  (false, slots <= @least, loss)
+  if falls_short(stratum.seen(), slots, load) { return (true, 0, loss) }
+  (false, if slots > @least { 0 } else { @least + 1 - slots }, loss)
 }

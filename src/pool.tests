@@ -247,7 +247,12 @@ fn add_to_model(edit model: List<Modeled>, capacity: Capacity, least: Least, arr
     F64(model[at].slots() - 1) >= share / 2.0
   })
 
-  groups = [with_spare.filter(at => model[at].slots() > least), with_spare]
+  most = with_spare.map(at => model[at].slots()).max()
+  groups = [
+    with_spare.filter(at => model[at].slots() > least),
+    with_spare.filter(at => model[at].slots() == most),
+  ]
+
   candidates = groups.first_where(group => not group.is_empty()) else with_several
   cheapest = candidates.min_by(at => {
     loss = loss_of_slot(model[at].seen, model[at].spread.deviation, model[at].slots())

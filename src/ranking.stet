@@ -3,9 +3,9 @@
 
 import ./neyman { Loss }
 
-// Whether a stratum would fall short of half its share by size, whether it would of the least, and
-// then what it would lose. One that can't give up a slot at all has no cost.
-pub type Cost = (Bool, Bool, Loss)
+// Whether a stratum would fall short of half its share by size, then how far it would of the least,
+// and then what it would lose. One that can't give up a slot at all has no cost.
+pub type Cost = (Bool, Int, Loss)
 
 // Of two strata with the same cost, the one that appeared later gives way.
 pub data Donor { position: Size, cost: Cost }

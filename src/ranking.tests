@@ -1,6 +1,6 @@
 // With few costs to choose from, ties are common.
 type Small = u64 where it <= 2
-type Step = push | set(u8, (Bool, Bool, Small, Small)?)
+type Step = push | set(u8, (Bool, Small, Small, Small)?)
 
 test "the donor is the one that a search of every stratum finds" (steps: List<Step>) {
   var ranking = Ranking.new(), costs = List<Cost?>()
@@ -12,7 +12,7 @@ test "the donor is the one that a search of every stratum finds" (steps: List<St
       }
       :set(pick, small) => {
         position = Int(pick) % costs.size
-        costs[position] = small.map(parts => (parts.0, parts.1, (u64(parts.2), u64(parts.3))))
+        costs[position] = small.map(parts => (parts.0, Int(parts.1), (u64(parts.2), u64(parts.3))))
         ranking.set(position, costs[position])
       }
     }
