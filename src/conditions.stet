@@ -8,6 +8,7 @@ pub data Subject { name: Text, variables: List<Text> }
 
 // Whether the condition, or a part that `and` joins to the rest, compares the field itself with
 // something that's the same for every record.
+// allow(may-not-terminate): each call goes one bracket deeper in the caller's own source code.
 pub fn Subject.is_bounded_by(self, condition: Str) -> Bool {
   tokens = tokens_of(condition)
   if tokens is ["if" | "match", ..] or tokens.has("or") { return false }
@@ -44,6 +45,7 @@ fn Subject.is_bounded_in(self, part: [Str]) -> Bool {
 }
 
 // A field that's converted, as in `Int(it)`, or counted in its `units`, is still the field.
+// allow(may-not-terminate): each call goes one bracket deeper in the caller's own source code.
 fn Subject.is_field(self, side: [Str]) -> Bool {
   token = side.last() else return false
   if side.size > 1 and not (side.size == 2 and is_type(side[0])) { return false }
@@ -67,6 +69,7 @@ fn names_bound_by(pattern: [Str]) -> List<Text> {
 }
 
 // The tokens at any depth.
+// allow(may-not-terminate): each call goes one bracket deeper in the caller's own source code.
 fn words_in(tokens: [Str]) -> List<Text> {
   var words = List<Text>()
   for token in tokens {
@@ -103,6 +106,7 @@ fn tokens_of(source: Str) -> List<Str> {
 const in_word = ascii_set_where(c => c.is_letter() or c.is_digit() or c is '_' | '.' | ':' | '@')
 const in_operator = ascii_set("<>=!")
 
+// allow(may-not-terminate): each call goes one bracket deeper in the caller's own source code.
 fn token_end(source: Str, start: Size) -> Size {
   require start < source.size
   claim start < result <= source.size
