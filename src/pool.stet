@@ -139,15 +139,15 @@ pub fn Pool.add(
   claim every at, stratum in @strata {
     if 1 <= stratum.size() < wanted(old @strata, position, at).size {
       not falls_short(stratum.seen(), stratum.size() + 1, @load())
-        or every other in 0..@strata.size { other == at or not @has_spare(other) }
+        or every place, other in @strata { place == at or not other.has_spare(@load()) }
     }
   }
 
   // None gives up a slot that it needs for the least while one that has more could spare one.
   claim every at, stratum in @strata {
     if 1 <= stratum.size() < min(@least, wanted(old @strata, position, at).size) {
-      every other in 0..@strata.size {
-        not @has_spare(other) or @strata[other].size() <= stratum.size() + 1
+      every other in @strata {
+        if other.has_spare(@load()) { other.size() <= stratum.size() + 1 }
       }
     }
   }
@@ -186,6 +186,17 @@ pub fn Pool.add(
   @strata[position].spread = @strata[position].spread.including(measurement)
   @strata[position].reservoir.offer(record, edit dice)
   @donors.set(position, @strata[position].stake(@least), @strata[position].wait(load))
+
+  // Nobody has lost a slot yet, and the pool's rate hasn't risen.
+  spec are_few = 2 * other_strata(@strata.size, @key) <= load.slots
+  prove every at, stratum in @strata {
+    if are_few and not stratum.is_key {
+      has_half_rate(stratum.reservoir.counts(), load.slots, load.records)
+    }
+  } by {
+    half_rate_holds(counts_at(old @strata, at), load_before, load)
+  }
+
   if @seen <= @capacity or @strata[position].size() == size_before { return }
 
   // Once there's a stratum for every slot, a newcomer could only get one by emptying another.
@@ -202,6 +213,14 @@ pub fn Pool.add(
 
   @strata[donor].reservoir.evict(edit dice)
   @donors.set(donor, @strata[donor].stake(@least), @strata[donor].wait(load))
+
+  // With few strata, the donor had a slot to spare.
+  prove if are_few {
+    has_half_rate(@strata[donor].reservoir.counts(), load.slots, load.records)
+  } by {
+    half_rate_after_eviction(grown[donor].reservoir.counts(), load)
+  }
+
   prove every at, stratum in grown { @rank_at(at, stratum.size()) == stratum.rank(@least, load) }
 
   prove every at in 0..@strata.size { @is_donor(old @strata, position, at) == (at == donor) }
@@ -235,6 +254,13 @@ fn cheapest_donor<T: Owned>(
     not falls_short(strata[result].seen(), strata[result].size(), load)
   }
 
+  claim every stratum in strata {
+    if stratum.has_spare(load) {
+      strata[result].has_spare(load)
+        and (strata[result].size() > least or stratum.size() <= strata[result].size())
+    }
+  }
+
   claim every at, stratum in strata {
     if stratum.rank(least, load) is some(rank) {
       strata[result].rank(least, load) is some(lowest) and gives_way(lowest, result, rank, at)
@@ -263,11 +289,8 @@ fn cheapest_donor<T: Owned>(
 spec fn Pool.load(self) -> Load { shared_load(@capacity, @seen, @key_items) }
 
 // Whether a stratum could give up a slot, and still have one and half its share by size.
-spec fn Pool.has_spare(self, at: Int) -> Bool {
-  stratum = @strata.get(at) else return false
-  not stratum.is_key
-    and stratum.size() >= 2
-    and not falls_short(stratum.seen(), stratum.size(), @load())
+spec fn Stratum.has_spare(self, load: Load) -> Bool {
+  not @is_key and @size() >= 2 and not falls_short(@seen(), @size(), load)
 }
 
 spec fn Stratum.rank(self, least: Least, load: Load) -> Cost? {

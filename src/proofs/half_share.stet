@@ -11,6 +11,17 @@ spec fn has_half_rate(counts: Counts, capacity: Int, all_seen: Int) -> Bool {
   2 * counts.earns * max(all_seen, capacity) >= capacity * counts.price
 }
 
+proof fn half_rate_holds(counts: Counts, load: Load, later: Load) {
+  require later.records >= load.records, 0 <= later.slots <= load.slots, counts.earns >= 0
+  require counts.price >= 0, has_half_rate(counts, load.slots, load.records)
+  claim has_half_rate(counts, later.slots, later.records)
+}
+
+proof fn half_rate_after_eviction(counts: Counts, load: Load) {
+  require counts.size >= 1, not falls_short(counts.seen, counts.size, load)
+  claim has_half_rate(counts.after_eviction(), load.slots, load.records)
+}
+
 pub proof fn has_half_share<T: Owned>(pool: Pool<T>, at: Size) {
   spec (capacity, all_seen) = (pool.capacity - pool.key_items, pool.seen - pool.key_items)
 
