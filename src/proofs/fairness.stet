@@ -35,6 +35,8 @@ fn Run.average(self, rolls: [Int]) -> ProofOnly<Fraction> {
     :changed(reservoir) => {
       rest = Run { reservoir, changes: copy @changes[1..], record: @record }
       average = rest.average([])
+
+      // The rest of the run averages its own forecast, which equals this one's.
       proof fraction.equals_carries(average, rest.forecast([]), @forecast(rolls))
       average
     }

@@ -265,6 +265,7 @@ proof fn settling_is_fair(reservoir: Reservoir<Int>, record: Int) {
 
   // This is the claim, with its denominators cleared.
   prove won.top * wins + lost.top * size * (total - wins) == now.top * size * size * seen by {
+    // It's the reservoir's own equation, multiplied through.
     multiply_both_sides(size * reservoir.price + reservoir.credit, total, kept * size * seen)
   }
 
@@ -303,6 +304,7 @@ proof fn picks_are_fair(run: Run, rolls: [Int]) {
   } else {
     dropping_is_fair(size, seen, copies)
     if rolls.is_empty() {
+      // With no runner-up, the record's weight is just that of its kept copies.
       prove Fraction { top: copies * seen, bottom: size }.equals(now)
       fraction.equals_carries(
         Fraction { top, bottom }.times(1, size),
@@ -312,6 +314,7 @@ proof fn picks_are_fair(run: Run, rolls: [Int]) {
     }
   }
 
+  // Either way, the picks average out at the record's weight now.
   prove Fraction { top, bottom }.times(1, size).equals(now)
   fraction.mean_shifts(top, bottom, size, now, later)
 }
