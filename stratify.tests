@@ -605,6 +605,18 @@ test "over many seeds, each record of a stratum that's kept at the least is samp
   }
 }
 
+// These are the records, besides the key items, that were sampled before a shortfall was shared.
+test "with room for the least, a seed gives the sample that it always has" {
+  (least, capacity, ids) = each(
+    (2, 32, "0 13 40 12 50 11 42 36 5 47 18 57 31 46 58 45 32 33 17 35"),
+    (3, 38, "52 13 26 1 40 38 41 11 37 3 55 16 5 57 18 21 31 47 6 7 58 32 33 48 22 35"),
+  )
+
+  plan = Plan { ..regions_plan(capacity), key_items: KeyItems { field: "amount", high: "1000" } }
+  sample = with_least(uneven, plan, least).sample().filter(entry => entry.record.amount < 1000)
+  expect sample.map(entry => "{entry.record.id}").join(" ") == ids
+}
+
 // So many regions of five 25s each, and then one that has nearly all the records.
 fn small_and_main(small: Size) -> List<Payment> {
   List.filled_by(5 * small, at => Payment { region: "{at / 5}", amount: 25 })
@@ -614,7 +626,7 @@ fn small_and_main(small: Size) -> List<Payment> {
 test "the main stratum isn't given up for the least, however many small ones there are" {
   (small, main_slots) = each((50, 50), (60, 40))
   sampler = with_least(small_and_main(small), regions_plan(100, each(1, 2)), 5)
-  expect sampler.strata().map(stratum => stratum.slots) == List.filled(small, 1) + [main_slots]
+  expect slots_of(sampler) == List.filled(small, 1) + [main_slots]
   expect shortfalls(sampler) == List.filled(small, Size(4)) + [0]
 }
 
