@@ -1,7 +1,7 @@
 # Notes
 
 ## Open questions about the spec
-None.
+- Where no stratum has a slot to spare, should those with more than the least give one up first? The ticket says "one of those with more than one slot, chosen as today". That's read as by Neyman allocation alone (rule 6's last group), so the least counts for nothing there. It only arises when the strata are more than half as many as the slots.
 
 ## Rules that must always hold
 1. Within a stratum, every record seen has the same chance of being in the sample, however often slots have moved. That goes for the key items' stratum too.
@@ -20,8 +20,8 @@ None.
 9. While the key items and the other strata together number no more than the capacity, every key item is in the sample, with weight 1. Beyond that, the whole sample is refused.
 10. A value is always in the band that its edges give it, unless its record is a key item.
 11. A plan with a least of 1, given or left out, gives the same sample for the same seed as it did before there was a least. If it has neither edges nor key items, that's also the sample that it gave before there were any.
-12. While there has been room after every record (as README.md defines that), no stratum is short: each has the plan's least in its sample, or all that it has seen if that's fewer.
-13. A plain range that the caller declares is never passed over for a wider one. If one of its bounds can't be read, equal bands are refused.
+12. While there has been room after every record (as README.md defines that), no stratum is short: each has the plan's least in its sample, or all that it has seen if that's fewer. The sample is then the one that the same seed gave before a shortfall was shared.
+13. A plain range that the caller declares in a `where` is never passed over for a wider one. If one of its bounds can't be read, equal bands are refused.
 
 ## Other rules
 - A reservoir's size is its slots, full or empty. Every record is kept until the slots run out, and the empty ones are counted with the first stratum until another needs them.

@@ -65,7 +65,7 @@ Edges are written as text, such as `"-0.5"`, `"1e6"` or `"{amount}"`, with no co
 A condition that sets no fixed bound, such as `amount != 7` or `paid <= amount`, doesn't stop a declared range from being cut.
 
 Two kinds of range aren't read as they're written, and give no error:
-- One that's only implied, as by `is_rating(it)`, `it.abs() <= 5` or an `or`, or that's stated in a `claim`, is passed over if a wider range is also declared, and the wider one is cut. Declare a plain range as well.
+- One that's only implied, as by `is_rating(it)`, `it.abs() <= 5` or an `or`, is passed over if a wider range is also declared, and the wider one is cut. One that's stated in a `claim` isn't seen at all. Declare a plain range in a `where` as well.
 - A Decimal bound that's a named constant of over 15 digits is read rounded, so a value may lie just beyond the outer band that it's put in. Write the number itself in the `where` instead.
 
 A chosen field may be optional, and none is then a group of its own. The record's other fields can have any type. If it's declared with `type` and not `data`, add the line `pub Invoice is stratify.Readable { may read }` beside it. Your own generic code asks for `R: stratify.Readable`.
@@ -194,11 +194,12 @@ That the two add up to a fair `Sampler`, with its real random numbers, is only t
 - The first `capacity` strata each have at least one record in the sample.
 - When one of those strata is due another slot and none is empty, one stratum gives up a slot, and the rest are left as they were. Of the strata that "How it stays fair" chooses among, it's the one with the lowest Neyman score (what it would lose by giving up a slot), or in a tie the one that appeared later. That may be the stratum that was due the slot, which then doesn't grow. The key items give one up only if no other stratum has more than one.
 - Once the slots are full, and while there are at most half as many strata as slots, every stratum's sample has at least half its share by size, rounded down, after every record, whatever the least. With key items, this is about the other strata and the slots that the key items leave.
+- However many strata there are, none gives up a slot that leaves it under half its share by size while another has one to spare. Nor does one give up a slot that leaves it under the least while another has one to spare and had more slots than it did.
 - A stratum's `short` is the least or the number that it has seen, whichever is smaller, minus the number in its sample, and never below 0.
 - No stratum is short while the capacity covers a slot for each key item and twice the least for each other stratum. Nor is one short while there has been room after every record, as "When there's room" defines that. The least for each stratum isn't always room enough, since half shares come first.
 
 **Bands**
-- For equal bands of an integer or a Decimal, the arithmetic picks a band whose edges hold the value, if the value is in the range that was read. That a record is then labeled with that band is only tested. So is reading the range, which can go wrong in the two ways under "Choosing fields", and in a third that REVIEWS.md reports.
+- For equal bands of an integer or a Decimal, the arithmetic picks a band whose edges hold the value, if the value is in the range that was read. That a record is then labeled with that band is only tested. So is reading the range, which can go wrong in the two ways under "Choosing fields", and refusing one that can't be read.
 - Unless its record is a key item, a value that's cut at listed edges isn't below its band's lower edge, and is below its upper one. Reading the edges, and comparing a value with one, are only tested.
 
 The proofs cover calls that return. They're checked for the record type in proved.stet, and those of equal chances for records that are numbers. They aren't run again for your own type.
@@ -210,5 +211,5 @@ The proofs cover calls that return. They're checked for the record type in prove
 - That a stratum's weights add up to its count, to within rounding, and the bias and variance of an estimated total.
 - Reading fields and their ranges, and so giving a record its labels and its measurement. That bands are of equal width, the edges of a float's bands, and the strata's names.
 - Reading edges and limits, which plans are refused, and which records are key items.
-- That a plan with a least of 1 gives the same sample for a seed as it did before there was a least.
+- That a plan with a least of 1 gives the same sample for a seed as it did before there was a least, and that one with room gives the same as before a shortfall was shared.
 - That a reservoir's memory stays in proportion to its size.

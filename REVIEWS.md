@@ -1,4 +1,5 @@
 # Reviews
+Each review describes the code at the commit that it names. The three bugs below have since been fixed, and README.md says what holds today.
 
 ## 2027-01-07, after the least was added (2c7c0c8)
 
