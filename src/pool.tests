@@ -181,17 +181,22 @@ type Swing = Size where it <= 2
 type Stretches = List<Stretch> where it.size <= 12
 type Slots = Size where 1 <= it <= 60
 
-fn stream_from(stretches: [Stretch]) -> List<Arrival> {
+// A generated stream and its counts. `strata` includes the key items', and `other_strata` doesn't.
+data Drawn { arrivals: List<Arrival>, strata: Size, other_strata: Size, key_items: Size }
+
+// The test runs once with no key items, and once with `key` picking which of the first four strata
+// is theirs, if the stream has that many.
+fn drawn_from(stretches: [Stretch], key: Few) -> Drawn {
   pairs = stretches.flat_map(stretch => List.filled_by(stretch.length, at => {
     (u8(stretch.first + at % (stretch.others + 1)), i8(at % 13 * stretch.swing))
   }))
 
-  numbered(pairs, 256)
-}
-
-// Makes one stratum the key items', if the stream has that many.
-fn with_key(stream: [Arrival], key: Few?) -> List<Arrival> {
-  stream.map(arrival => Arrival { ..arrival, is_key: key == arrival.stratum })
+  key_stratum: Few? = each(none, key % 4)
+  arrivals = numbered(pairs, 256)
+    .map(arrival => Arrival { ..arrival, is_key: key_stratum == arrival.stratum })
+  strata = Set.of(arrivals.map(arrival => arrival.stratum)).size
+  key_items = arrivals.count(arrival => arrival.is_key)
+  Drawn { arrivals, strata, other_strata: strata - Int(key_items > 0), key_items }
 }
 
 test "no stratum ever has less than half its share by size" (
@@ -200,14 +205,13 @@ test "no stratum ever has less than half its share by size" (
   key: Few,
   more: Few,
 ) {
-  stream = with_key(stream_from(stretches), each(none, key % 4))
-  strata = Set.of(stream.filter(arrival => not arrival.is_key).map(arrival => arrival.stratum)).size
-  capacity = max(2 * strata, 1) + stream.count(arrival => arrival.is_key) + each(0, extra)
+  drawn = drawn_from(stretches, key)
+  capacity = max(2 * drawn.other_strata, 1) + drawn.key_items + each(0, extra)
   var pool = Pool<Int>.new(capacity, each(1, 2 + more)), rng = random.new(1)
-  for id, arrival in stream {
+  for id, arrival in drawn.arrivals {
     pool.add(arrival.stratum, arrival.is_key, id, arrival.measurement, edit rng)
     if pool.seen < capacity { continue }
-    key_items = stream[..id + 1].count(earlier => earlier.is_key)
+    key_items = drawn.arrivals[..id + 1].count(earlier => earlier.is_key)
     for stratum in pool.strata {
       expect stratum.size()
         >= if stratum.is_key {
@@ -271,15 +275,13 @@ test "the slots are the model's after every record" (
   key: Few,
   more: Few,
 ) {
-  stream = with_key(stream_from(stretches), each(none, key % 4))
-  strata = Set.of(stream.map(arrival => arrival.stratum)).size
+  drawn = drawn_from(stretches, key)
 
   // With few more slots than strata, there are times when none has one to spare.
-  key_items = stream.count(arrival => arrival.is_key)
-  capacity = each(slots, strata + 1 + slots / 10, key_items + slots)
+  capacity = each(slots, drawn.strata + 1 + slots / 10, drawn.key_items + slots)
   least = each(1, 2, 3 + more)
   var pool = Pool<Int>.new(capacity, least), model = List<Modeled>(), rng = random.new(1)
-  for id, arrival in stream {
+  for id, arrival in drawn.arrivals {
     pool.add(arrival.stratum, arrival.is_key, id, arrival.measurement, edit rng)
     add_to_model(edit model, capacity, least, arrival)
     expect pool.strata.map(stratum => stratum.size()) == model.map(stratum => stratum.slots())
@@ -298,14 +300,12 @@ test "no stratum is short while there has been room" (
   extra: Slots,
   key: Few,
 ) {
-  stream = with_key(stream_from(stretches), each(none, key % 4))
-  strata = Set.of(stream.filter(arrival => not arrival.is_key).map(arrival => arrival.stratum)).size
-  key_items = stream.count(arrival => arrival.is_key)
+  drawn = drawn_from(stretches, key)
   least = each(1, 2, 5)
-  ample = 2 * least * strata + key_items
-  capacity = max(each(extra, least * strata + key_items + extra / 10, ample), 1)
+  ample = 2 * least * drawn.other_strata + drawn.key_items
+  capacity = max(each(extra, least * drawn.other_strata + drawn.key_items + extra / 10, ample), 1)
   var pool = Pool<Int>.new(capacity, least), rng = random.new(1)
-  for id, arrival in stream {
+  for id, arrival in drawn.arrivals {
     pool.add(arrival.stratum, arrival.is_key, id, arrival.measurement, edit rng)
     if not is_roomy(pool.strata, capacity, least) {
       expect capacity < ample
@@ -348,9 +348,9 @@ fn is_half_share(pool: Pool<Int>, stratum: Stratum<Int>, slots: Int) -> Bool {
 }
 
 // A large stratum, and then so many small ones that there may not be room for their leasts.
-fn crowded(stretches: [Stretch], key: Few?) -> List<Arrival> {
+fn crowded(stretches: [Stretch], key: Few) -> Drawn {
   large = Stretch { first: 0, others: 0, length: 60, swing: 1 }
-  with_key(stream_from([large] + stretches), key)
+  drawn_from([large] + stretches, key)
 }
 
 test "however many strata there are, none goes under half its share while another could give way" (
@@ -359,10 +359,9 @@ test "however many strata there are, none goes under half its share while anothe
   key: Few,
   more: Few,
 ) {
-  stream = crowded(stretches, each(none, key % 4))
-  strata = Set.of(stream.map(arrival => arrival.stratum)).size
-  capacity = each(extra, strata + 1 + extra / 10, 2 * strata - 1)
-  for eviction in evictions(stream, capacity, each(1, 2, 3 + more)) {
+  drawn = crowded(stretches, key)
+  capacity = each(extra, drawn.strata + 1 + extra / 10, 2 * drawn.strata - 1)
+  for eviction in evictions(drawn.arrivals, capacity, each(1, 2, 3 + more)) {
     expect eviction.has_half_share or eviction.most_elsewhere is none
   }
 }
@@ -373,10 +372,9 @@ test "no stratum is left short while one with more slots could give way" (
   key: Few,
   more: Few,
 ) {
-  stream = crowded(stretches, each(none, key % 4))
-  strata = Set.of(stream.map(arrival => arrival.stratum)).size
+  drawn = crowded(stretches, key)
   least = each(2, 3 + more, 1000)
-  for eviction in evictions(stream, each(extra, 3 * strata + extra / 10), least) {
+  for eviction in evictions(drawn.arrivals, each(extra, 3 * drawn.strata + extra / 10), least) {
     if eviction.slots < least and eviction.most_elsewhere is some(most) {
       expect most <= eviction.slots + 1
     }
