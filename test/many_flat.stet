@@ -17,9 +17,9 @@ fn is_shared_fairly(capacity: Size) -> Bool {
     }
   }
 
-  least = max(capacity / sensors / 2, 1)
-  starved = sampler.strata().count(stratum => stratum.records.size < least)
-  Console.print("{capacity} slots: {starved} strata have fewer than {least}")
+  half_share = max(capacity / sensors / 2, 1)
+  starved = sampler.strata().count(stratum => stratum.records.size < half_share)
+  Console.print("{capacity} slots: {starved} strata have fewer than {half_share}")
   starved == 0 and sampler.sample().size == capacity
 }
 

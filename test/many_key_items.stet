@@ -34,9 +34,11 @@ fn has_every_key_item(capacity: Size) -> Bool {
   sample = sampler.sample()
   taken = sample.filter(entry => entry.record.amount >= limit and entry.weight == 1.0)
   distinct = Set.of(taken.map(entry => entry.record.amount)).size
-  least = max((capacity - vendors) / vendors / 2, 1)
-  starved = sampler.strata().count(stratum => stratum.records.size < least)
-  Console.print("{capacity} slots: {distinct} key items, and {starved} strata with under {least}")
+  half_share = max((capacity - vendors) / vendors / 2, 1)
+  starved = sampler.strata().count(stratum => stratum.records.size < half_share)
+  Console.print(
+    "{capacity} slots: {distinct} key items, and {starved} strata with under {half_share}"
+  )
   distinct == vendors and starved == 0 and sample.size == capacity
 }
 
