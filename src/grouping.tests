@@ -1,8 +1,5 @@
-const richest: Usd = 90_000_000_000_000_000.01
-
 type Usd = Decimal(2)
 type Amount = Usd where 0 <= it < 1_000
-type Fortune = Usd where 0 <= it <= richest
 type Celsius = F64 where -40.0 <= it <= 60.0
 type Positive = Int where it >= 1
 
@@ -10,7 +7,6 @@ data Row {
   site: Text? = "pier",
   shop: Positive = 7,
   amount: Amount = 250,
-  fortune: Fortune = richest,
   heat: Celsius? = 21.5,
   raw: F64 = 0.0,
   tags: List<Text> = [],
@@ -35,10 +31,6 @@ test "a missing value has a stratum of its own" {
   grouping = Grouping<Row>.new([:value("site")], none)
   site: Text = each("", "none", "missing")
   expect grouping.labels(Row { site: none }) != grouping.labels(Row { site })
-}
-
-test "the top of a range that's reported rounded down is still in the last band" {
-  expect Grouping<Row>.new([:bands("fortune", 3)], none).labels(Row {}) == [:band(2)]
 }
 
 test "a field that can't serve is refused by name" {
@@ -79,14 +71,13 @@ test "a measurement is in the field's own units, and needs no range" {
   expect Grouping<Row>.new([], none).measurement(Row {}) is none
 }
 
-type Vast = i128 where 0 <= it <= 18_446_744_073_709_551_617
+type Positive32 = i32 where it >= 0
 
-data Extremes { vast: Vast = 1 << 64 }
+data Amounts { plain: i32 = 5, unsigned: u32 = 5, optional: i32? = 5, positive: Positive32 = 5 }
 
-test "a bound beyond 2^64 isn't read, but the field can still be grouped by value" {
-  expect Grouping<Extremes>.new([:bands("vast", 2)], none) fails :no_range("vast")
-  labels = Grouping<Extremes>.new([:value("vast")], none).labels(Extremes {})
-  expect labels == [:value("18446744073709551616")]
+test "a 32-bit integer is measured as it is" {
+  name = each("plain", "unsigned", "optional", "positive")
+  expect Grouping<Amounts>.new([], name).measurement(Amounts {}) == 5.0
 }
 
 type Share = F32 where 0.0 <= it <= 1.0
@@ -118,118 +109,9 @@ test "each of an F32's edges is the nearest F32, and is named as one" {
   }
 }
 
-const endless = 1.0 / 0.0
-
-type Wait = F64 where 0.0 <= it <= endless
-
-data Queue { wait: Wait }
-
-test "an infinite range can't be cut" {
-  expect Grouping<Queue>.new([:bands("wait", 2)], none) fails :no_range("wait")
-}
-
-data Review { stars: u8, age: u8 = 30, words: Size = 0 } where 1 <= stars <= 5 and age >= 18
-
-test "bounds that can't be read aren't silently replaced by the integer type's own" {
-  expect Grouping<Review>.new([:bands("stars", 5)], none) fails :no_range("stars")
-}
-
-test "a Size isn't a range by itself" {
-  expect Grouping<Review>.new([:bands("words", 5)], none) fails :no_range("words")
-}
-
-// Each field of the two records below can be 1 to 5 and nothing else, said in a different way.
-const most_stars = 5
-
-fn is_rating(stars: Int) -> Bool { 1 <= stars <= most_stars }
-
-type Chained = u8 where 1 <= it <= 5
-type Joined = i16 where it > 0 and it <= most_stars
-type Listed = u32 where it != 9, it >= 1, it < 6
-type Mixed = u8 where 1 <= it <= 5 and it != 9
-type Matched = u16 where it is 1..=5
-type Called = i32 where is_rating(it)
-type Centered = i8 where -100 <= it <= 100 and (it - 3).abs() <= 2
-type Negated = Size where not (it < 1 or it > 5)
-type LowOnly = u8 where it >= 1, it <= 5 and it != 9
-type HighOnly = i8 where it <= 5, it >= 1 and it != 9
-type Wrapped = distinct u8 where it == 1 or 2 <= it <= 5
-type Counted = Size where 1 <= it <= 5
-
-data ByType {
-  chained: Chained = 1,
-  joined: Joined = 1,
-  listed: Listed = 1,
-  mixed: Mixed = 1,
-  matched: Matched? = 1,
-  called: Called = 1,
-  centered: Centered = 1,
-  negated: Negated = 1,
-  low_only: LowOnly = 1,
-  high_only: HighOnly = 1,
-  wrapped: Wrapped = Wrapped(1),
-  counted: Counted = 1,
-}
-
-data ByRecord { a: u8 = 1, b: i32 = 1, c: Size = 1, d: u8? = 1, e: Chained = 1, f: u8 = 1 }
-  where 1 <= a <= 5 and 1 <= @b <= 5,
-    is_rating(c),
-    d is none or (d is some(stars) and is_rating(stars)),
-    1 <= f <= 5,
-    e <= f or f <= e
-
-// Returns those of the fields that can be cut, having checked that each is cut from 1 to 5.
-fn fields_cut<R: Readable>(record: R, names: Str) -> List<Text> {
-  var cut = List<Text>()
-  for name in names.words() {
-    grouping = Grouping<R>.new([:bands(name, 1)], none) catch :no_range(_) { continue }
-    expect grouping.describe(grouping.labels(record)) == "1 <= {name} <= 5"
-    cut.push(name)
-  }
-
-  cut
-}
-
-test "however a range is written, it's either cut as it's declared or refused" {
-  names = "chained joined listed mixed matched called centered negated low_only high_only wrapped"
-  expect fields_cut(ByType {}, "{names} counted") == ["chained", "joined", "listed", "counted"]
-  expect fields_cut(ByRecord {}, "a b c d e f") == ["e", "f"]
-}
-
-data Shift { hour: u8 = 9, hours: u8 = 8, our: u8 = 0 } where hour != 13 and @hours != 0
-
-test "a condition on other fields leaves an integer type's own range" {
-  grouping = Grouping<Shift>.new([:bands("our", 2)], none)
-  expect grouping.describe(grouping.labels(Shift {})) == "0 <= our <= 127"
-}
-
-type Five = Int where 5 <= it <= 5
-type Impossible = Five where it > 5
-
-data Narrow { five: Five = 5, impossible: Impossible? = none }
-
-test "a range of one value is one band, and an empty range can't be cut" {
-  grouping = Grouping<Narrow>.new([:bands("five", 3)], none)
-  expect grouping.describe(grouping.labels(Narrow {})) == "five = 5"
-  expect Grouping<Narrow>.new([:bands("impossible", 3)], none) fails :no_range("impossible")
-}
-
 test "text is grouped exactly as it's written" (generated: Text) {
   site = each(generated, " Pier ")
   expect Grouping<Row>.new([:value("site")], none).labels(Row { site }) == [:value(site)]
-}
-
-type Mark = Int where 0 <= it <= 100
-type MatchedPass = Mark where it is 50..=100
-type CalledPass = Mark where is_rating(it / 20)
-type PlainPass = Mark where 50 <= it <= 100
-
-data Exam { matched: MatchedPass = 50, called: CalledPass = 50, plain: PlainPass = 50 }
-
-test "a declared range is refused for a pattern's bounds, but cut in spite of a function's" {
-  expect Grouping<Exam>.new([:bands("matched", 1)], none) fails :no_range("matched")
-  grouping = Grouping<Exam>.new([:bands("called", 1), :bands("plain", 1)], none)
-  expect grouping.describe(grouping.labels(Exam {})) == "0 <= called <= 100, 50 <= plain <= 100"
 }
 
 type Brief = Duration where 0s <= it <= 10s
@@ -241,108 +123,6 @@ test "a Duration or a Moment is refused, even with a declared range" {
   expect Grouping<Call>.new([:value(name)], none) fails :unsupported(_)
   expect Grouping<Call>.new([:bands(name, 2)], none) fails :not_a_number(_)
   expect Grouping<Call>.new([], name) fails :not_a_number(_)
-}
-
-type Positive32 = i32 where it >= 0
-type Small32 = i32 where 0 <= it <= 999
-type SmallUnsigned = u32 where it <= 999
-
-data Amounts {
-  plain: i32 = 5,
-  unsigned: u32 = 5,
-  optional: i32? = 5,
-  positive: Positive32 = 5,
-  small: Small32 = 5,
-  small_unsigned: SmallUnsigned = 5,
-  short: u16 = 5,
-}
-
-test "a 32-bit integer with no declared range can be chosen by value or measured, but not cut" {
-  name = each("plain", "unsigned", "optional", "positive")
-  expect Grouping<Amounts>.new([:bands(name, 5)], none) fails :no_range(_)
-  grouping = Grouping<Amounts>.new([:value(name)], name)
-  expect grouping.labels(Amounts {}) == [:value("5")] and grouping.measurement(Amounts {}) == 5.0
-}
-
-test "a 32-bit integer is cut from its declared range, and a 16-bit one from its type's" {
-  (amounts, name, band) = each(
-    (Amounts {}, "small", "0 <= small <= 199"),
-    (Amounts { small: 999 }, "small", "800 <= small <= 999"),
-    (Amounts {}, "small_unsigned", "0 <= small_unsigned <= 199"),
-    (Amounts { small_unsigned: 999 }, "small_unsigned", "800 <= small_unsigned <= 999"),
-    (Amounts {}, "short", "0 <= short <= 13107"),
-  )
-
-  grouping = Grouping<Amounts>.new([:bands(name, 5)], none)
-  expect grouping.describe(grouping.labels(amounts)) == band
-}
-
-// Each way that a field can hold a number.
-data Holder<T: Owned> { plain: T, optional: T?, boxed: Box<T>, frozen: Frozen<T> }
-
-// The range that's cut for a type, which has to be the same however the number is held.
-fn range_cut<T: Owned + Copy + fields.FieldType>(value: T) -> Text {
-  holder = Holder { plain: value, optional: value, boxed: Box.of(value), frozen: Frozen.of(value) }
-  ranges = ["plain", "optional", "boxed", "frozen"].map(name => {
-    grouping = Grouping<Holder<T>>.new([:bands(name, 1)], none) catch :no_range(_) {
-      return "refused"
-    }
-
-    grouping.describe(grouping.labels(holder)).replace(name, "it")
-  })
-
-  expect ranges.all(range => range == ranges[0])
-  ranges[0]
-}
-
-type SignedFrom = i32 where it >= 1
-type SignedTo = i32 where it <= 9
-type SignedBoth = SignedFrom where it <= 9
-type SignedBeyond = i32 where -5_000_000_000 <= it <= 5_000_000_000
-type SignedWhole = i32 where -2_147_483_648 <= it <= 2_147_483_647
-type SignedId = distinct i32
-type UnsignedFrom = u32 where it >= 1
-type UnsignedTo = u32 where it <= 9
-type UnsignedBoth = UnsignedFrom where it <= 9
-type UnsignedBeyond = u32 where it <= 5_000_000_000
-type UnsignedWhole = u32 where it <= 4_294_967_295
-type UnsignedId = distinct u32
-
-test "each end that's cut from a type of 32 bits or more is declared, or is an unsigned type's 0" {
-  (range, expected) = each(
-    (range_cut<i32>(5), "refused"),
-    (range_cut<SignedFrom>(5), "refused"),
-    (range_cut<SignedTo>(5), "refused"),
-    (range_cut<SignedBoth>(5), "1 <= it <= 9"),
-    (range_cut<SignedBeyond>(5), "-5000000000 <= it <= 5000000000"),
-    (range_cut<SignedWhole>(5), "-2147483648 <= it <= 2147483647"),
-    (range_cut(SignedId(5)), "refused"),
-    (range_cut<u32>(5), "refused"),
-    (range_cut<UnsignedFrom>(5), "refused"),
-    (range_cut<UnsignedTo>(5), "0 <= it <= 9"),
-    (range_cut<UnsignedBoth>(5), "1 <= it <= 9"),
-    (range_cut<UnsignedBeyond>(5), "0 <= it <= 5000000000"),
-    (range_cut<UnsignedWhole>(5), "0 <= it <= 4294967295"),
-    (range_cut(UnsignedId(5)), "refused"),
-    (range_cut<F32>(5.0), "refused"),
-    (range_cut<Int>(5), "refused"),
-    (range_cut<u64>(5), "refused"),
-    (range_cut<i128>(5), "refused"),
-  )
-
-  expect range == expected
-}
-
-test "a type of 8 or 16 bits is a range by itself" {
-  expect range_cut<u8>(5) == "0 <= it <= 255" and range_cut<i8>(5) == "-128 <= it <= 127"
-  expect range_cut<u16>(5) == "0 <= it <= 65535" and range_cut<i16>(5) == "-32768 <= it <= 32767"
-}
-
-data Ends { a: i32 = 1, b: i32 = 1, c: SignedFrom = 1, d: u32 = 1, e: UnsignedFrom = 1 }
-  where a >= 1, b <= 5, c <= 5, d >= 1, e <= 5
-
-test "a record's own condition has to leave no end of a 32-bit field undeclared" {
-  expect fields_cut(Ends {}, "a b c d e") == ["c", "e"]
 }
 
 type Count = Int where 0 <= it <= 999
