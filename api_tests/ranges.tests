@@ -11,14 +11,17 @@ fn bands_of<R: Owned + Copy + Readable>(records: [R], field: Str, count: Size) -
   sampler.strata().map(stratum => "{stratum.name}: {stratum.seen}")
 }
 
-// The range that's cut for a field, such as "0 to 100" if both ends are closed, or else "refused".
+// The range that's cut for a field, such as "0 to 100" or "0 < it < 1", or else "refused".
 fn range_of<R: Owned + Copy + Readable>(record: R, field: Str) -> Text {
   bands = bands_of([record], field, 1) catch :no_range(name) {
     expect name == field
     return "refused"
   }
 
-  bands[0].trim_suffix(": 1").replace(" <= {field} <= ", " to ").replace(".00", "")
+  bands[0].trim_suffix(": 1")
+    .replace(" {field} ", " it ")
+    .replace("<= it <=", "to")
+    .replace(".00", "")
 }
 
 // Returns those of the fields that aren't refused, having checked that each is cut from `range`.
@@ -56,8 +59,59 @@ type Heat = F64 where 0.0 <= it <= 1_000.0
 // ---- Ranges that are read ----
 
 const richest: Usd = 90_000_000_000_000_000.01
+const hottest = 60.5
+const hundred = 100
 
-data Estate { fortune: Usd where 0 <= it <= richest }
+type Price = Usd where 0.01 <= it < 1_000.5
+type Fortune = Usd where -1e3 <= it <= 90_000_000_000_000_000.01
+type Named = Usd where 0 <= it <= richest
+type Inside = Usd where 0 < it < hundred
+type Scaled = Usd where 1500e-3 <= it <= 2.5e1
+type Percent = Int where 0 <= it, it <= 0x64, it % 2 == 0
+type Passing = Percent where it > 49
+type Day = distinct u8 where 1 <= it <= 31
+type Huge = u64 where it <= 18_000_000_000_000_000_000
+type Share = F64 where 0 < it < hundred
+type Celsius = F64 where -4e1 <= it <= hottest
+
+test "a type's range is read however its ends are written" {
+  (range, expected) = each(
+    (range_of_type<Price>(12.5), "0.01 to 1000.49"),
+    (range_of_type<Fortune>(0), "-1000 to 90000000000000000.01"),
+    (range_of_type<Named>(0), "0 to 90000000000000000"),  // A named constant is rounded to a float.
+    (range_of_type<Inside>(1), "0.01 to 99.99"),
+    (range_of_type<Passing>(50), "50 to 100"),
+    (range_of_type(Day(3)), "1 to 31"),
+    (range_of_type<Huge>(0), "0 to 18000000000000000000"),
+    (range_of_type<Share>(1.0), "0 < it < 100"),
+    (range_of_type<Celsius>(1.5), "-40 to 60.5"),
+  )
+
+  expect range == expected
+}
+
+test "an end may have an exponent either way" { expect range_of_type<Scaled>(2) == "1.50 to 25" }
+
+type Warm = F64 where 0.0 < it < 30.0
+
+data Tighter { floor: Percent = 10, heat: Celsius = 1.5, mild: Celsius = 1.5 }
+  where 5 <= floor <= 200, -40.0 < mild < 70.0
+
+data Loose { passing: Passing = 50, heat: Warm = 1.0 }
+  where 10 <= passing <= 900, 0.0 <= heat <= 30.0
+
+test "a range has the tighter end on each side" {
+  expect range_of(Tighter {}, "floor") == "5 to 100"
+  expect range_of(Tighter {}, "heat") == "-40 to 60.5"
+  expect range_of(Tighter {}, "mild") == "-40 < it <= 60.5"
+}
+
+test "a looser condition on the record doesn't widen a field's range" {
+  expect range_of(Loose {}, "passing") == "50 to 100"
+  expect range_of(Loose {}, "heat") == "0 < it < 30"
+}
+
+data Estate { fortune: Named }
 
 test "the top of a range that's reported rounded down is still in the last band" {
   expect bands_of([Estate { fortune: richest }], "fortune", 3)
