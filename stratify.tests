@@ -240,6 +240,13 @@ test "with no field to measure, slots go by size" {
   expect slots_of(sampler) == [15, 5]
 }
 
+test "a late stratum can end under its share by size, even with no field to measure" {
+  plan = Plan { ..regions_plan(1000, each(1, 2)), spread_of: none }
+  expect slots_of(sampler_of(flat(730_000, "a") + flat(36_500, "b"), plan)) == [965, 35]
+  mixed = List.filled(36_500, flat(20, "a") + flat(1, "b")).flat_map(run => run)
+  expect slots_of(sampler_of(mixed, plan)) == [952, 48]
+}
+
 test "strata that Neyman allocation gives over half their shares by size get just that" {
   payments = List.filled_by(2000, at => if at % 2 == 0 {
     Payment { region: "a", amount: at / 2 % 2 * 10 }
@@ -518,6 +525,17 @@ test "the main stratum isn't given up for the least, however many small ones the
   sampler = sampler_of(small_and_main(small), regions_plan(100, each(1, 2), least: 5))
   expect slots_of(sampler) == List.filled(small, 1) + [main_slots]
   expect shortfalls(sampler) == List.filled(small, Size(4)) + [0]
+}
+
+test "where none has a slot to spare, the least counts for nothing" {
+  varied = List.filled_by(70, at => Payment { region: "a", amount: at % 2 * 100 })
+  singles = ["c", "d", "e", "f"].flat_map(region => flat(1, region))
+  plan = regions_plan(10, each(1..=3), least: 2)
+  var sampler = sampler_of(varied + flat(30, "b") + singles, plan)
+  expect slots_of(sampler) == [4, 2, 1, 1, 1, 1] and shortfalls(sampler) == [0; 6]
+
+  sampler.add(Payment { region: "g", amount: 25 })
+  expect slots_of(sampler) == [4, 1, 1, 1, 1, 1, 1] and shortfalls(sampler) == [0, 1, 0, 0, 0, 0, 0]
 }
 
 // Half of a's share is 9.8 before its last records come. If it had been left 9 slots then, it

@@ -228,6 +228,30 @@ test "however a bound is written, a wider range is never cut in its place" {
   expect fields_cut(Fixed {}, "count", "count = 100") == ""
 }
 
+data InUnits { amount: Amount = 0 } where 0 <= amount <= in_units
+data Renamed { amount: Amount = 0 } where 0 <= amount <= renamed
+data Doubled { amount: Amount = 0 } where 0 <= amount <= doubled
+data Squared { amount: Count = 0 } where 0 <= amount <= squared
+data Heated { amount: Heat = 0.0 } where 0.0 <= amount <= hot
+
+test "a constant that's worked out can't be read" {
+  expect bands_of([InUnits {}], "amount", 4) fails :no_range("amount")
+  expect bands_of([Renamed {}], "amount", 4) fails :no_range("amount")
+  expect bands_of([Doubled {}], "amount", 4) fails :no_range("amount")
+  expect bands_of([Squared {}], "amount", 4) fails :no_range("amount")
+  expect bands_of([Heated {}], "amount", 4) fails :no_range("amount")
+}
+
+data InChain { paid: Count = 5, amount: Count = 999 } where 0 <= paid <= amount
+data Apart { paid: Count = 5, amount: Count = 999 } where 0 <= paid, paid <= amount
+
+test "a bound that's chained to another field is only read once it has its own condition" {
+  expect bands_of([InChain {}], "paid", 4) fails :no_range("paid")
+  expect bands_of([InChain {}], "amount", 4) == ["751 <= amount <= 1000: 1"]
+  expect bands_of([Apart {}], "paid", 4) == ["0 <= paid <= 250: 1"]
+  expect bands_of([Apart {}], "amount", 4) == ["751 <= amount <= 1000: 1"]
+}
+
 data Vote { stars: u8, age: u8 = 30, words: Size = 0 } where 1 <= stars <= 5 and age >= 18
 
 test "bounds that can't be read aren't silently replaced by the integer type's own" {
@@ -356,6 +380,16 @@ test "a declared range is refused for a pattern's bounds, but cut in spite of a 
   expect range_of(Exam {}, "called") == "0 to 100" and range_of(Exam {}, "plain") == "50 to 100"
 }
 
+type Claimed { stars: u8 }
+  claim 1 <= @stars <= 5
+
+Claimed is Readable { may read }
+
+test "a range that's stated in a claim isn't seen" {
+  expect bands_of([Claimed { stars: 1 }, Claimed { stars: 5 }], "stars", 4)
+    == ["0 <= stars <= 63: 2"]
+}
+
 data Shift { hour: u8 = 9, hours: u8 = 8, our: u8 = 0 } where hour != 13 and @hours != 0
 
 test "a condition on other fields leaves an integer type's own range" {
@@ -435,6 +469,29 @@ test "a refinement's field can be grouped by value, cut at edges and measured" {
   expect other_uses(reviews, "stars") == [("stars = 3", 0.0), ("3 <= stars", 1.0)]
   invoices: List<Small> = [Invoice { amount: 3 }, Invoice { amount: 5 }]
   expect other_uses(invoices, "amount") == [("amount = 3", 0.0), ("3 <= amount", 1.0)]
+}
+
+data Graded { stars: u8, level: u8 = 0 } where 1 <= stars <= 5
+
+type OwnGraded = distinct Graded
+type Lucky = Graded where it.level != 7
+
+test "a record keeps its range inside a Box, a Frozen or a distinct type" {
+  records = [Graded { stars: 1 }, Graded { stars: 5 }]
+  bands = each(
+    bands_of(records, "stars", 5),
+    bands_of(records.map(record => Box.of(record)), "stars", 5),
+    bands_of(records.map(record => Frozen.of(record)), "stars", 5),
+    bands_of(records.map(record => OwnGraded(record)), "stars", 5),
+  )
+
+  expect bands == ["stars = 1: 1", "stars = 5: 1"]
+}
+
+test "a refinement that mentions a field stops its integer type's limits from being cut" {
+  records: List<Lucky> = [Graded { stars: 1 }]
+  expect bands_of(records, "level", 4) fails :no_range("level")
+  expect bands_of(records, "stars", 5) == ["stars = 1: 1"]
 }
 
 // ---- The limits of integer types ----

@@ -44,6 +44,28 @@ test "a field that can't serve is refused by name" {
   expect Grouping<Row>.new([], "colour") fails :no_such_field("colour")
 }
 
+data Sale { region: Text, amount: Int, heat: F64 }
+
+test "a plan with several faults is refused for the first" {
+  (by, spread_of, message): (List<By>, Text?, Text) = each(
+    (
+      [:value("heat"), :value("colour")],
+      "region",
+      "heat is a float, so it has to be cut into bands",
+    ),
+    ([:value("colour")], "region", "the record has no field named colour"),
+    ([], "region", "region isn't a number"),
+    ([], none, "amount has neither a low nor a high limit for key items"),
+  )
+
+  _ = Grouping<Sale>.new(by, spread_of, KeyItems { field: "amount" }) catch refused {
+    expect "{refused}" == message
+    return
+  }
+
+  panic("the plan was accepted")
+}
+
 test "a refusal's message names the field" {
   name = "colour"
   error: FieldError = each(
@@ -215,6 +237,12 @@ test "a float's band is the number of edges at or below it" (numbers: List<F64>,
 test "listed edges go beside a plan's other choices" {
   expect stratum(Row {}, [:value("site"), :edges("amount", ["99.5"]), :bands("heat", 5)])
     == "site = pier, 99.50 <= amount, 20 <= heat < 40"
+}
+
+test "a field can be chosen twice" {
+  grouping = Grouping<Sale>.new([:edges("amount", ["100"]), :value("amount")], none)
+  (amount, name) = each((5, "amount < 100, amount = 5"), (100, "100 <= amount, amount = 100"))
+  expect grouping.describe(grouping.labels(Sale { region: "a", amount, heat: 0.0 })) == name
 }
 
 fn is_key(record: Claim, key_items: KeyItems) -> Bool {
