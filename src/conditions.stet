@@ -1,28 +1,77 @@
-// Tells from its text whether a condition of a `where` sets a fixed bound on a field. type_parts
-// gives no range for `0 <= amount <= Usd(100)`, just as it gives none for `paid <= amount`, but
-// only the second can be passed over.
+// Tells from its text how a condition of a `where` bears on a field's range. type_parts gives no
+// range for `0 <= amount <= Usd(100)`, just as it gives none for `paid <= amount`, but only the
+// second can be passed over.
 
-// `name` is what a condition calls the field, such as `amount` or `it`. `variables` has every name
-// whose value depends on the record.
-pub data Subject { name: Text, variables: List<Text> }
+// The field that's asked about, as it's seen from the `where` that a condition is in.
+pub type Subject =
+  // On the field's own type, where it's `it`.
+  | whole_value
+  // On the record. This holds the field's name, and then those of all the record's fields.
+  | field(Text, List<Text>)
+  // On a refinement of the record, where the field "amount" is `it.amount`.
+  | field_of_it(Text)
+
+pub type Bearing =
+  // It sets a fixed bound on the field, as `amount <= Usd(100)` does.
+  | bounds
+  // It sets none that shows, but may imply one, as `is_rating(stars)` does.
+  | mentions
+  | unrelated
+
+// This is only for a condition that type_parts gives no range for. Finding a bound takes the
+// condition's structure, since a wrong guess would refuse a range that's declared. Any word that's
+// spelled like the field is a mention, since that only costs the limits of an integer type.
+pub fn Subject.bearing_of(self, condition: Str) -> Bearing {
+  if @scope().is_bounded_by(condition) { return :bounds }
+  if @is_mentioned_in(condition) { :mentions } else { :unrelated }
+}
+
+// Whether this is the part that a range from type_parts is about.
+pub fn Subject.is_part(self, part: Str) -> Bool {
+  match self {
+    :whole_value => part.is_empty()
+    :field(name, _) | :field_of_it(name) => part == name
+  }
+}
+
+const between_names = ascii_set_where(c => not (c.is_letter() or c.is_digit() or c == '_'))
+
+fn Subject.is_mentioned_in(self, condition: Str) -> Bool {
+  match self {
+    :whole_value => true
+    :field(name, _) | :field_of_it(name) => condition.split_in(between_names).has(name)
+  }
+}
+
+// `name` is what a condition calls the field. `variables` has every name whose value depends on the
+// record.
+data Scope { name: Text, variables: List<Text> }
+
+fn Subject.scope(self) -> Scope {
+  match self {
+    :whole_value => Scope { name: "it", variables: ["it"] }
+    :field(name, fields) => Scope { name, variables: fields }
+    :field_of_it(name) => Scope { name: "it.{name}", variables: ["it"] }
+  }
+}
 
 // Whether the condition, or a part that `and` joins to the rest, compares the field itself with
 // something that's the same for every record.
 // allow(may-not-terminate): each call goes one bracket deeper in the caller's own source code.
-pub fn Subject.is_bounded_by(self, condition: Str) -> Bool {
+fn Scope.is_bounded_by(self, condition: Str) -> Bool {
   tokens = tokens_of(condition)
   if tokens is ["if" | "match", ..] or tokens.has("or") { return false }
 
-  var subject = self
+  var scope = self
   for part in tokens.split_where(token => token == "and") {
-    if subject.is_bounded_in(part) { return true }
-    if part.find("is") is some(at) { subject.variables.append(names_bound_by(part[at + 1..])) }
+    if scope.is_bounded_in(part) { return true }
+    if part.find("is") is some(at) { scope.variables.append(names_bound_by(part[at + 1..])) }
   }
 
   false
 }
 
-fn Subject.is_bounded_in(self, part: [Str]) -> Bool {
+fn Scope.is_bounded_in(self, part: [Str]) -> Bool {
   if part is [only] {
     return inside(only) is some(condition) and @is_bounded_by(condition)
   }
@@ -46,14 +95,14 @@ fn Subject.is_bounded_in(self, part: [Str]) -> Bool {
 
 // A field that's converted, as in `Int(it)`, or counted in its `units`, is still the field.
 // allow(may-not-terminate): each call goes one bracket deeper in the caller's own source code.
-fn Subject.is_field(self, side: [Str]) -> Bool {
+fn Scope.is_field(self, side: [Str]) -> Bool {
   token = side.last() else return false
   if side.size > 1 and not (side.size == 2 and is_type(side[0])) { return false }
   if inside(token) is some(inner) { return @is_field(tokens_of(inner)) }
   without_self(token) == @name or without_self(token) == "{@name}.units"
 }
 
-fn Subject.is_fixed(self, side: [Str]) -> Bool {
+fn Scope.is_fixed(self, side: [Str]) -> Bool {
   words_in(side).all(word => not @variables.has(without_self(word).cut('.').0))
 }
 

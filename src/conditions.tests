@@ -1,6 +1,6 @@
-const amount = Subject { name: "amount", variables: ["amount", "paid"] }
+const amount = Subject.field("amount", ["amount", "paid"])
 
-fn bounds_amount(condition: Str) -> Bool { amount.is_bounded_by(condition) }
+fn bounds_amount(condition: Str) -> Bool { amount.bearing_of(condition) == :bounds }
 
 test "a comparison is a bound just if its other side is the same for every record" {
   (side, is_fixed) = each(
@@ -35,6 +35,14 @@ test bounds_amount {
   "amounts <= limit"                   => false
   "check_digit(amount) == 0"           => false
   "amount - paid <= limit"             => false
+}
+
+test "a condition that sets no bound may still mention the field" {
+  expect amount.bearing_of("is_even(@amount)") == :mentions
+  expect amount.bearing_of("amounts <= limit") == :unrelated
+  expect Subject.field_of_it("amount").bearing_of("it.amount != 7") == :mentions
+  expect Subject.field_of_it("amount").bearing_of("is_balanced(it)") == :unrelated
+  expect Subject.whole_value.bearing_of("is_rating(it)") == :mentions
 }
 
 test "text that isn't laid out as expected causes no panic" (pieces: List<u8>) {

@@ -41,11 +41,11 @@ pub trait Readable reads {
 every record of FieldType is Readable {
   // A field's range is the narrowest that its own type and the record's `where` declare.
   fn find_field(name: Str) -> Field? {
-    var subject = Subject { name, variables: Self.facts.skipped.map(skipped => "{skipped}") }
-    for part in Self { subject.variables.push(part.name) }
+    var names = Self.facts.skipped.map(skipped => "{skipped}")
+    for part in Self { names.push(part.name) }
     for part<F> in Self {
       if part.name == name {
-        kind = narrowed(F.kind(), Self.facts.rules, name, subject)
+        kind = narrowed(F.kind(), Self.facts.rules, :field(name, names))
         return Field { position: part.index, kind }
       }
     }
@@ -65,10 +65,9 @@ every record of FieldType is Readable {
 // Without this block a refined record would answer as its parent does, and lose its own conditions.
 every wrapper of Readable is Readable {
   fn find_field(name: Str) -> Field? {
-    subject = Subject { name: "it.{name}", variables: ["it"] }
     for _<F> in Self {
       field = try F.find_field(name)
-      return Field { ..field, kind: narrowed(field.kind, Self.facts.rules, name, subject) }
+      return Field { ..field, kind: narrowed(field.kind, Self.facts.rules, :field_of_it(name)) }
     }
 
     panic("a wrapper has a part")
@@ -86,15 +85,20 @@ pub trait FieldType reads {
   field_value(self) -> Value
 }
 
-fn narrowed(take kind: Kind, rules: [Rule], part: Str, subject: Subject) -> Kind {
-  var narrow = kind
+fn narrowed(take kind: Kind, rules: [Rule], subject: Subject) -> Kind {
+  var narrow = kind, is_mentioned = false
   for rule in rules {
     range = rule.range else {
-      if subject.is_bounded_by(rule.source) { narrow.note_unread_bound() }
+      match subject.bearing_of(rule.source) {
+        :bounds => narrow.note_unread_bound()
+        :mentions => is_mentioned = true
+        :unrelated => {}
+      }
+
       continue
     }
 
-    if range.part != part or range.unit != :number { continue }
+    if not subject.is_part(range.part) or range.unit != :number { continue }
     match edit narrow {
       :exact(exact) => exact.narrow(range.low, range.high)
       :float(float) => float.narrow(range.low, range.high)
@@ -104,7 +108,7 @@ fn narrowed(take kind: Kind, rules: [Rule], part: Str, subject: Subject) -> Kind
 
   // A condition such as `is_rating(it)` may bound the field without showing it, and then bands of
   // the integer type's range would be useless.
-  if edit narrow is :exact(exact) and rules.any(rule => may_hide_bounds(rule, part)) {
+  if edit narrow is :exact(exact) and is_mentioned {
     if exact.is_low_implied { exact.low = none }
     if exact.is_high_implied { exact.high = none }
   }
@@ -118,13 +122,6 @@ fn Kind.note_unread_bound(edit self) {
     :float(float) => float.has_unread_bound = true
     :category | :unsupported => {}
   }
-}
-
-const between_names = ascii_set_where(c => not (c.is_letter() or c.is_digit() or c == '_'))
-
-// All of a wrapper's conditions are about its one part, which has no name.
-fn may_hide_bounds(rule: Rule, part: Str) -> Bool {
-  rule.range is none and (part == "" or rule.source.split_in(between_names).has(part))
 }
 
 fn ExactRange.narrow(edit self, low: End?, high: End?) {
@@ -287,8 +284,7 @@ every Decimal is FieldType {
 // A refined or distinct type, a Box or a Frozen, whose one part is the type beneath.
 every wrapper of FieldType is FieldType {
   fn kind() -> Kind {
-    subject = Subject { name: "it", variables: ["it"] }
-    for _<F> in Self { return narrowed(F.kind(), Self.facts.rules, "", subject) }
+    for _<F> in Self { return narrowed(F.kind(), Self.facts.rules, :whole_value) }
     panic("a wrapper has a part")
   }
 
