@@ -31,7 +31,7 @@ fn find_field<R: Readable>(name: Str) -> Field? { R.find_field(name) }
 
 test "a plain Int or float has no ends" {
   expect find_field<Numbers>("count")?.kind == integers(none, none)
-  expect find_field<Numbers>("ratio")?.kind == Kind.float(FloatRange { precision: :single })
+  expect find_field<Numbers>("ratio")?.kind == floats(:single)
 }
 
 fn value_of<R: Readable>(record: R, name: Str) -> Value? {

@@ -5,6 +5,7 @@ import ./edges { Edges }
 import ./fields { Field, Readable }
 import ./limits { Limits }
 import ./points { Edge, Misfit, Point, exact_edge, float_edge }
+import ./ranges { Range }
 
 // How one field divides the records: by each value that it takes, into bands of equal width, or
 // into bands between listed edges.
@@ -85,11 +86,18 @@ fn chosen<R: Readable>(name: Str) -> Field fails FieldError {
   R.find_field(name) else fail :no_such_field(name)
 }
 
+fn range_of(name: Str, field: Field) -> Range fails FieldError {
+  :number(range) = field.kind else fail :not_a_number(name)
+  range
+}
+
 fn basis_of_values(name: Str, field: Field) -> Basis fails FieldError {
   places = match field.kind {
     :category => 0
-    :exact(range) => range.places
-    :float(_) => fail :needs_bands(name)
+    :number(range) => match range.ends {
+      :exact(ends) => ends.places
+      :float(_) => fail :needs_bands(name)
+    }
     :unsupported => fail :unsupported(name)
   }
 
@@ -97,18 +105,18 @@ fn basis_of_values(name: Str, field: Field) -> Basis fails FieldError {
 }
 
 fn basis_of_bands(name: Str, field: Field, count: BandCount) -> Basis fails FieldError {
-  cut: Cut = match field.kind {
-    :exact(range) => {
-      (some(low), some(high)) = (range.low, range.high) else fail :no_range(name)
-      if low > high or range.has_unread_bound { fail :no_range(name) }
-      :exact(ExactBands.new(low, high, range.places, count))
+  range = range_of(name, field)
+  if range.has_unread_bound { fail :no_range(name) }
+  cut: Cut = match range.ends {
+    :exact(ends) => {
+      (some(low), some(high)) = (ends.low, ends.high) else fail :no_range(name)
+      if low > high { fail :no_range(name) }
+      :exact(ExactBands.new(low, high, ends.places, count))
     }
-    :float(range) => {
-      (some(low), some(high)) = (range.low, range.high) else fail :no_range(name)
-      if range.has_unread_bound { fail :no_range(name) }
-      :float(FloatBands.new(low, high, count, range.precision))
+    :float(ends) => {
+      (some(low), some(high)) = (ends.low, ends.high) else fail :no_range(name)
+      :float(FloatBands.new(low, high, count, ends.precision))
     }
-    :category | :unsupported => fail :not_a_number(name)
   }
 
   Basis { name, position: field.position, cut }
@@ -134,10 +142,9 @@ fn key_field_of(items: KeyItems, field: Field) -> KeyField fails FieldError {
 }
 
 fn edge_of(name: Str, field: Field, number: Str) -> Edge fails FieldError {
-  match field.kind {
-    :exact(range) => exact_edge(number, range.places) catch e { fail refusal(name, number, e) }
-    :float(range) => float_edge(number, range.precision) catch e { fail refusal(name, number, e) }
-    :category | :unsupported => fail :not_a_number(name)
+  match range_of(name, field).ends {
+    :exact(ends) => exact_edge(number, ends.places) catch e { fail refusal(name, number, e) }
+    :float(ends) => float_edge(number, ends.precision) catch e { fail refusal(name, number, e) }
   }
 }
 
@@ -149,10 +156,9 @@ fn refusal(name: Str, number: Str, misfit: Misfit) -> FieldError {
 }
 
 fn measure_of(name: Str, field: Field) -> Measure fails FieldError {
-  match field.kind {
-    :exact(range) => Measure { position: field.position, unit: 10.0.powi(range.places) }
+  match range_of(name, field).ends {
+    :exact(ends) => Measure { position: field.position, unit: 10.0.powi(ends.places) }
     :float(_) => Measure { position: field.position, unit: 1.0 }
-    :category | :unsupported => fail :not_a_number(name)
   }
 }
 
