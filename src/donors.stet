@@ -1,13 +1,19 @@
 // Keeps track of which stratum should give up the next slot.
 //
-// A stratum's start can't tell us what follows, and a rate that it loses never comes back. So one
-// that would be left with less than half its share by size, or less than the plan's least, only
-// gives up a slot as a last resort.
+// A stratum's start can't tell us what follows, and a rate that it loses never comes back. So it
+// has a slot to spare only if it would still have one, and half its share by size. The donor comes
+// from the first of these groups that has any:
+//
+// 1. Those with a slot to spare, and more than the plan's least.
+// 2. Those that have the most slots, of the strata with one to spare. That shares a shortfall.
+// 3. Those with several slots but none to spare, whatever the least.
+//
+// Within a group, it's the one with the smallest loss, or in a tie the one that appeared later.
 
 import ./alarms { Alarms, is_due }
 import ./load { FiniteLoad, Load }
 import ./neyman { Loss }
-import ./ranking { Cost, Ranking, gives_way }
+import ./ranking { Rank, Ranking, gives_way }
 
 // Whether a stratum would have less than half its share by size if it gave up a slot, where the
 // pool's load gives the slots that are shared and the records that share them.
@@ -38,18 +44,16 @@ pub proof fn wait_holds(seen: Size, slots: Size, load: Load, later: Load) {
 // What a stratum would lose by giving up a slot, and how far below the least that would leave it.
 pub data Stake { loss: Loss, below_least: Int }
 
-// Strata with a slot to spare go first. Of those, any that have more than the least tie on
-// `below_least`, and the rest follow from the most slots down, so that a shortfall is shared. Among
-// those with none to spare, the least counts for nothing.
-pub fn Stake.cost(self, has_none_spare: Bool) -> Cost {
-  (has_none_spare, if has_none_spare { 0 } else { @below_least }, @loss)
+// The first group ties on a `below_least` of 0, and the second has the next lowest.
+pub fn Stake.rank(self, has_none_spare: Bool) -> Rank {
+  Rank { has_none_spare, below_least: if has_none_spare { 0 } else { @below_least }, loss: @loss }
 }
 
 // A stratum that can't give up a slot has no stake. One that's waiting has none to spare.
 pub type Donors { pub readonly stakes: List<Stake?>, pub readonly waits: Alarms, ranking: Ranking }
-  claim @waits.levels.size == @stakes.size and @ranking.costs.size == @stakes.size
+  claim @waits.levels.size == @stakes.size and @ranking.ranks.size == @stakes.size
   claim every at, stake in @stakes {
-    @ranking.costs[at] == stake.map(held => held.cost(@waits.levels[at] is not none))
+    @ranking.ranks[at] == stake.map(held => held.rank(@waits.levels[at] is not none))
   }
 
 pub fn Donors.new() -> Donors {
@@ -78,7 +82,7 @@ pub fn Donors.set(edit self, position: Size, stake: Stake?, wait: FiniteLoad?) {
 
   @stakes[position] = stake
   @waits.set(position, wait)
-  @ranking.set(position, stake.map(held => held.cost(wait is not none)))
+  @ranking.set(position, stake.map(held => held.rank(wait is not none)))
 }
 
 // Ends the waits that are over, now that the pool has this load.
@@ -100,16 +104,16 @@ pub fn Donors.release(edit self, load: Load) {
 }
 
 // Returns none only if no stratum has several slots.
-pub fn Donors.cheapest(self) -> Size? {
+pub fn Donors.first(self) -> Size? {
   claim if result is some(donor) { donor < @stakes.size and @stakes[donor] is not none }
   claim every at, level in @waits.levels {
     if @stakes[at] is some(stake) {
       result is some(donor)
         and @stakes[donor] is some(lowest)
         and gives_way(
-          lowest.cost(@waits.levels[donor] is not none),
+          lowest.rank(@waits.levels[donor] is not none),
           donor,
-          stake.cost(level is not none),
+          stake.rank(level is not none),
           at,
         )
     }

@@ -11,7 +11,7 @@ import ./dice { Dice }
 import ./donors { Donors, Stake, falls_short, wait_holds, wait_to_spare }
 import ./load { FiniteLoad, Load }
 import ./neyman { Spread, loss_of_slot }
-import ./ranking { Cost, gives_way }
+import ./ranking { Rank, gives_way }
 import ./reservoir { Counts, Reservoir }
 
 pub type Capacity = Int where it >= 1
@@ -203,7 +203,7 @@ pub fn Pool.add(
   donor = if position >= @capacity {
     position
   } else {
-    cheapest_donor(@strata, @donors, @key, @least, load)
+    next_donor(@strata, @donors, @key, @least, load)
   }
 
   spec grown = @strata
@@ -226,7 +226,7 @@ pub fn Pool.add(
   prove every at in 0..@strata.size { @is_donor(old @strata, position, at) == (at == donor) }
 }
 
-fn cheapest_donor<T: Owned>(
+fn next_donor<T: Owned>(
   strata: [Stratum<T>],
   donors: Donors,
   key: Size?,
@@ -267,8 +267,7 @@ fn cheapest_donor<T: Owned>(
     }
   }
 
-  donor =
-    donors.cheapest() else key else panic("with more records than strata, one has several slots")
+  donor = donors.first() else key else panic("with more records than strata, one has several slots")
   proof if key == donor {
     no_surplus_if_one_each(strata, donor)
   } else if are_few and falls_short(strata[donor].seen(), strata[donor].size(), load) {
@@ -293,8 +292,8 @@ spec fn Stratum.has_spare(self, load: Load) -> Bool {
   not @is_key and @size() >= 2 and not falls_short(@seen(), @size(), load)
 }
 
-spec fn Stratum.rank(self, least: Least, load: Load) -> Cost? {
-  (try @stake(least)).cost(falls_short(@seen(), @size(), load))
+spec fn Stratum.rank(self, least: Least, load: Load) -> Rank? {
+  (try @stake(least)).rank(falls_short(@seen(), @size(), load))
 }
 
 spec fn is_ranked<T: Owned>(
@@ -348,11 +347,15 @@ spec fn Pool.is_donor(self, before: [Stratum<T>], position: Int, at: Int) -> Boo
   }
 }
 
-spec fn Pool.rank_at(self, at: Int, slots: Int) -> Cost? {
+spec fn Pool.rank_at(self, at: Int, slots: Int) -> Rank? {
   if @key == at { return none }
   stratum = try @strata.get(at)
   loss = try loss_of_slot(stratum.seen(), stratum.spread.deviation, try Size.of(slots))
   load = Load { records: @seen - @key_items, slots: @capacity - @key_items }
-  if falls_short(stratum.seen(), slots, load) { return (true, 0, loss) }
-  (false, if slots > @least { 0 } else { @least + 1 - slots }, loss)
+  if falls_short(stratum.seen(), slots, load) {
+    return Rank { has_none_spare: true, below_least: 0, loss }
+  }
+
+  below_least = if slots > @least { 0 } else { @least + 1 - slots }
+  Rank { has_none_spare: false, below_least, loss }
 }
