@@ -21,7 +21,7 @@ test "the alarms that ring are those that a search finds" (steps: List<Step>, no
   }
 
   load = Load { records: now.0, slots: now.1 - 1 }
-  while alarms.due(load) is some(at) {
+  while find_due(alarms, load) is some(at) {
     expect levels[at] is some(level) and has_reached(load, level)
     levels[at] = none
     alarms.set(at, none)

@@ -10,10 +10,10 @@
 //
 // Within a group, it's the one with the smallest loss, or in a tie the one that appeared later.
 
-import ./alarms { Alarms, is_due }
+import ./alarms { Alarms, find_due, is_due }
 import ./load { FiniteLoad, Load }
 import ./neyman { Loss }
-import ./ranking { Rank, Ranking, gives_way }
+import ./ranking { Rank, Ranking, first_in_line, gives_way }
 
 // Whether a stratum would have less than half its share by size if it gave up a slot, where the
 // pool's load gives the slots that are shared and the records that share them.
@@ -51,9 +51,9 @@ pub fn Stake.rank(self, has_none_spare: Bool) -> Rank {
 
 // A stratum that can't give up a slot has no stake. One that's waiting has none to spare.
 pub type Donors { pub readonly stakes: List<Stake?>, pub readonly waits: Alarms, ranking: Ranking }
-  claim @waits.levels.size == @stakes.size and @ranking.ranks.size == @stakes.size
+  claim @waits.items.size == @stakes.size and @ranking.items.size == @stakes.size
   claim every at, stake in @stakes {
-    @ranking.ranks[at] == stake.map(held => held.rank(@waits.levels[at] is not none))
+    @ranking.items[at] == stake.map(held => held.rank(@waits.items[at] is not none))
   }
 
 pub fn Donors.new() -> Donors {
@@ -62,7 +62,7 @@ pub fn Donors.new() -> Donors {
 
 // Adds a stratum that has no slots.
 pub fn Donors.push(edit self) {
-  claim @stakes == old @stakes + [none] and @waits.levels == old @waits.levels + [none]
+  claim @stakes == old @stakes + [none] and @waits.items == old @waits.items + [none]
 
   @stakes.push(none)
   @waits.push()
@@ -72,11 +72,11 @@ pub fn Donors.push(edit self) {
 pub fn Donors.set(edit self, position: Size, stake: Stake?, wait: FiniteLoad?) {
   require position < @stakes.size
   claim @stakes.size == old @stakes.size
-  claim every at, level in @waits.levels {
+  claim every at, level in @waits.items {
     if at == position {
       level == wait and @stakes[at] == stake
     } else {
-      level == (old @waits.levels)[at] and @stakes[at] == (old @stakes)[at]
+      level == (old @waits.items)[at] and @stakes[at] == (old @stakes)[at]
     }
   }
 
@@ -88,14 +88,14 @@ pub fn Donors.set(edit self, position: Size, stake: Stake?, wait: FiniteLoad?) {
 // Ends the waits that are over, now that the pool has this load.
 pub fn Donors.release(edit self, load: Load) {
   claim @stakes.size == old @stakes.size
-  claim every at, level in old @waits.levels {
-    @waits.levels[at] == (if is_due(level, load) { none } else { level })
+  claim every at, level in old @waits.items {
+    @waits.items[at] == (if is_due(level, load) { none } else { level })
       and @stakes[at] == (old @stakes)[at]
   }
 
-  while @waits.due(load) is some(due) {
-    invariant every at, level in old @waits.levels {
-      (@waits.levels[at] == level or (is_due(level, load) and @waits.levels[at] == none))
+  while find_due(@waits, load) is some(due) {
+    invariant every at, level in old @waits.items {
+      (@waits.items[at] == level or (is_due(level, load) and @waits.items[at] == none))
         and @stakes[at] == (old @stakes)[at]
     }
 
@@ -106,12 +106,12 @@ pub fn Donors.release(edit self, load: Load) {
 // Returns none only if no stratum has several slots.
 pub fn Donors.first(self) -> Size? {
   claim if result is some(donor) { donor < @stakes.size and @stakes[donor] is not none }
-  claim every at, level in @waits.levels {
+  claim every at, level in @waits.items {
     if @stakes[at] is some(stake) {
       result is some(donor)
         and @stakes[donor] is some(lowest)
         and gives_way(
-          lowest.rank(@waits.levels[donor] is not none),
+          lowest.rank(@waits.items[donor] is not none),
           donor,
           stake.rank(level is not none),
           at,
@@ -119,5 +119,5 @@ pub fn Donors.first(self) -> Size? {
     }
   }
 
-  @ranking.donor()?.position
+  first_in_line(@ranking)?.position
 }

@@ -178,7 +178,7 @@ pub fn Pool.add(
   if is_key { @key_items += 1 }
   load = shared_load(@capacity, @seen, @key_items)
   @donors.release(load)
-  prove every at, stratum in @strata { @donors.waits.levels[at] == stratum.wait(load) } by {
+  prove every at, stratum in @strata { @donors.waits.items[at] == stratum.wait(load) } by {
     wait_holds(stratum.seen(), stratum.size(), load_before, load)
   }
 
@@ -303,7 +303,7 @@ spec fn is_ranked<T: Owned>(
   load: Load,
 ) -> Bool {
   donors.stakes.size == strata.size and every at, stratum in strata {
-    donors.stakes[at] == stratum.stake(least) and donors.waits.levels[at] == stratum.wait(load)
+    donors.stakes[at] == stratum.stake(least) and donors.waits.items[at] == stratum.wait(load)
   }
 }
 

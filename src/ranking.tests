@@ -29,6 +29,6 @@ test "the donor is the one that a search of every stratum finds" (steps: List<St
       best = Donor { position, rank }
     }
 
-    expect ranking.donor() == best
+    expect first_in_line(ranking) == best
   }
 }
