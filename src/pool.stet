@@ -233,14 +233,8 @@ fn next_donor<T: Owned>(
   least: Least,
   load: Load,
 ) -> Size {
-  spec key_items = seen_at(strata, key else -1)
-  spec are_few = 2 * other_strata(strata.size, key) <= load.slots
-
   proved require is_ranked(strata, donors, least, load)
-  proved require every at, stratum in strata { stratum.is_key == (key == at) }
-  proved require if key is some(at) { at < strata.size }
-  proved require strata.sum(stratum => stratum.seen()) == load.records + key_items
-  proved require strata.sum(stratum => stratum.size()) > load.slots + key_items
+  proved require is_overfull(strata, key, load)
   proved require any stratum in strata { stratum.size() >= 2 }
   claim result < strata.size and strata[result].size() >= 2
   claim key != result or every at, stratum in strata { at == result or stratum.size() <= 1 }
@@ -250,7 +244,7 @@ fn next_donor<T: Owned>(
     key != result and strata[result].size() > least
   }
 
-  claim if are_few {
+  claim if 2 * other_strata(strata.size, key) <= load.slots {
     not falls_short(strata[result].seen(), strata[result].size(), load)
   }
 
@@ -268,21 +262,21 @@ fn next_donor<T: Owned>(
   }
 
   donor = donors.first() else key else panic("with more records than strata, one has several slots")
-  proof if key == donor {
-    no_surplus_if_one_each(strata, donor)
-  } else if are_few and falls_short(strata[donor].seen(), strata[donor].size(), load) {
-    many_strata_if_none_spare(strata, key, load)
-  }
+  proof if key == donor { few_slots_if_one_each(strata, donor) }
+  proof spare_if_room(strata, key, least, load)
 
-  proof if 2 * least * other_strata(strata.size, key) <= load.slots {
-    room_if_few_strata(strata, key, least, load)
-  }
-
-  proof if not strata[donor].has_extra(least, load) {
-    within_needs_if_none_has_extra(strata, key else -1, least, load)
-  }
-
+  // Half shares are all that a least of 1 asks for.
+  proof spare_if_room(strata, key, 1, load)
   donor
+}
+
+// Whether these are the strata that `key` and `load` describe, and have more slots than there are.
+spec fn is_overfull<T: Owned>(strata: [Stratum<T>], key: Size?, load: Load) -> Bool {
+  key_items = seen_at(strata, key else -1)
+  strata.sum(stratum => stratum.seen()) == load.records + key_items
+    and strata.sum(stratum => stratum.size()) > load.slots + key_items
+    and (if key is some(at) { at < strata.size })
+    and every at, stratum in strata { stratum.is_key == (key == at) }
 }
 
 spec fn Pool.load(self) -> Load { shared_load(@capacity, @seen, @key_items) }

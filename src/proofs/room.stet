@@ -1,5 +1,5 @@
 // Says when there's room for the least, and proves that a slot can then always be taken from a
-// stratum that has more. Only an eviction can leave a stratum short.
+// stratum that has more, and one to spare. Only an eviction can leave a stratum short.
 
 part of pool
 
@@ -27,19 +27,26 @@ spec fn needed(seen: Int, least: Int, load: Load) -> Int {
   max(min(least, seen), (load.slots * seen).ceil_div(2 * load.records))
 }
 
-// Whether a stratum could give up a slot and still have what it needs.
-spec fn Stratum.has_extra(self, least: Least, load: Load) -> Bool {
-  not @is_key and @size() > least and not falls_short(@seen(), @size(), load)
+// If there's room and the strata have a slot too many, one of them has more than it needs.
+proof fn spare_if_room<T: Owned>(strata: [Stratum<T>], key: Size?, least: Least, load: Load) {
+  require is_overfull(strata, key, load)
+  claim if fits(strata, key, least, load)
+      or 2 * least * other_strata(strata.size, key) <= load.slots {
+    any stratum in strata { stratum.has_spare(load) and stratum.size() > least }
+  }
+
+  if 2 * least * other_strata(strata.size, key) <= load.slots {
+    room_if_few_strata(strata, key, least, load)
+  }
+
+  if every stratum in strata { not stratum.has_spare(load) or stratum.size() <= least } {
+    all_within_needs(strata, key else -1, least, load)
+  }
 }
 
-proof fn within_needs_if_none_has_extra<T: Owned>(
-  strata: [Stratum<T>],
-  key: Int,
-  least: Least,
-  load: Load,
-) {
+proof fn all_within_needs<T: Owned>(strata: [Stratum<T>], key: Int, least: Least, load: Load) {
   require every at, stratum in strata {
-    stratum.is_key == (at == key) and not stratum.has_extra(least, load)
+    stratum.is_key == (at == key) and (not stratum.has_spare(load) or stratum.size() <= least)
   }
 
   require strata.sum(stratum => stratum.seen()) <= load.records + seen_at(strata, key)
@@ -52,7 +59,7 @@ proof fn within_needs_if_none_has_extra<T: Owned>(
   if strata.last() is some(last) {
     if not last.is_key { within_need(last.seen(), last.size(), least, load) }
 
-    within_needs_if_none_has_extra(strata[..strata.size - 1], key, least, load)
+    all_within_needs(strata[..strata.size - 1], key, least, load)
   }
 }
 
@@ -90,4 +97,14 @@ proof fn needs_beyond_leasts<T: Owned>(strata: [Stratum<T>], key: Int, least: Le
   if strata.size > 0 {
     needs_beyond_leasts(strata[..strata.size - 1], key, least, load)
   }
+}
+
+// Strata that have at most a slot each have no more between them than their number.
+proof fn few_slots_if_one_each<T: Owned>(strata: [Stratum<T>], left_out: Size) {
+  require every at, stratum in strata { at == left_out or stratum.size() <= 1 }
+  claim strata.sum(stratum => stratum.size())
+    <= strata.size + if left_out < strata.size { strata[left_out].size() - 1 } else { 0 }
+  decreases strata.size
+
+  if strata.size > 0 { few_slots_if_one_each(strata[..strata.size - 1], left_out) }
 }
