@@ -272,7 +272,7 @@ fn next_donor<T: Owned>(
 
 // Whether these are the strata that `key` and `load` describe, and have more slots than there are.
 spec fn is_overfull<T: Owned>(strata: [Stratum<T>], key: Size?, load: Load) -> Bool {
-  key_items = seen_at(strata, key else -1)
+  key_items = key_items_in(strata, key)
   strata.sum(stratum => stratum.seen()) == load.records + key_items
     and strata.sum(stratum => stratum.size()) > load.slots + key_items
     and (if key is some(at) { at < strata.size })
@@ -303,6 +303,10 @@ spec fn is_ranked<T: Owned>(
 
 spec fn seen_at<T: Owned>(strata: [Stratum<T>], at: Int) -> Int {
   if 0 <= at < strata.size { strata[at].seen() } else { 0 }
+}
+
+spec fn key_items_in<T: Owned>(strata: [Stratum<T>], key: Size?) -> Int {
+  if key is some(at) { seen_at(strata, at) } else { 0 }
 }
 
 spec fn spread_at<T: Owned>(strata: [Stratum<T>], at: Int) -> Spread {

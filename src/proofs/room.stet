@@ -40,19 +40,19 @@ proof fn spare_if_room<T: Owned>(strata: [Stratum<T>], key: Size?, least: Least,
   }
 
   if every stratum in strata { not stratum.has_spare(load) or stratum.size() <= least } {
-    all_within_needs(strata, key else -1, least, load)
+    all_within_needs(strata, key, least, load)
   }
 }
 
-proof fn all_within_needs<T: Owned>(strata: [Stratum<T>], key: Int, least: Least, load: Load) {
+proof fn all_within_needs<T: Owned>(strata: [Stratum<T>], key: Size?, least: Least, load: Load) {
   require every at, stratum in strata {
-    stratum.is_key == (at == key) and (not stratum.has_spare(load) or stratum.size() <= least)
+    stratum.is_key == (key == at) and (not stratum.has_spare(load) or stratum.size() <= least)
   }
 
-  require strata.sum(stratum => stratum.seen()) <= load.records + seen_at(strata, key)
+  require strata.sum(stratum => stratum.seen()) <= load.records + key_items_in(strata, key)
 
   claim strata.sum(stratum => stratum.size())
-    <= all_needed(strata, least, load) + seen_at(strata, key)
+    <= all_needed(strata, least, load) + key_items_in(strata, key)
 
   decreases strata.size
 
@@ -73,24 +73,24 @@ proof fn within_need(seen: Size, slots: Size, least: Least, load: Load) {
 proof fn room_if_few_strata<T: Owned>(strata: [Stratum<T>], key: Size?, least: Least, load: Load) {
   require every at, stratum in strata { stratum.is_key == (key == at) }
   require if key is some(at) { at < strata.size }
-  require strata.sum(stratum => stratum.seen()) == load.records + seen_at(strata, key else -1)
+  require strata.sum(stratum => stratum.seen()) == load.records + key_items_in(strata, key)
   require 2 * least * other_strata(strata.size, key) <= load.slots
 
   claim fits(strata, key, least, load)
 
-  needs_beyond_leasts(strata, key else -1, least, load)
+  needs_beyond_leasts(strata, key, least, load)
 }
 
 // Beyond the least each, strata need at most half their shares.
-proof fn needs_beyond_leasts<T: Owned>(strata: [Stratum<T>], key: Int, least: Least, load: Load) {
-  spec beyond =
-    all_needed(strata, least, load) - least * (strata.size - Int(0 <= key < strata.size))
+proof fn needs_beyond_leasts<T: Owned>(strata: [Stratum<T>], key: Size?, least: Least, load: Load) {
+  spec beyond = all_needed(strata, least, load)
+    - least * (strata.size - Int(key is some(at) and at < strata.size))
 
-  require load.slots >= 0, every at, stratum in strata { stratum.is_key == (at == key) }
+  require load.slots >= 0, every at, stratum in strata { stratum.is_key == (key == at) }
 
   claim if load.records == 0 { beyond <= 0 }
   claim 2 * beyond * load.records
-    <= load.slots * (strata.sum(stratum => stratum.seen()) - seen_at(strata, key))
+    <= load.slots * (strata.sum(stratum => stratum.seen()) - key_items_in(strata, key))
 
   decreases strata.size
 
