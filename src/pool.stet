@@ -4,9 +4,10 @@
 // If that takes the pool over its capacity, donors.stet says who gives up a slot. The key items
 // aren't ranked there, and only give one up if no other stratum can.
 
-part proofs/fixed_sizes, proofs/half_share, proofs/room
+part adding, proofs/fixed_sizes, proofs/half_share, proofs/line, proofs/room
 
 import random
+import ./alarms { is_due }
 import ./dice { Dice }
 import ./donors { Donors, Stake, falls_short, wait_holds, wait_to_spare }
 import ./load { FiniteLoad, Load }
@@ -97,75 +98,23 @@ pub fn Pool.add(
   measurement: F64?,
   edit dice: any Dice,
 ) {
-  spec grows = wanted(old @strata, position, position).size > counts_at(old @strata, position).size
-  spec needs_slot = grows and old @seen >= old @capacity
-
   require position <= @strata.size
   require if is_key { position == (@key else @strata.size) } else { @key != position }
   claim @key == if is_key { some(position) } else { old @key }
   claim @key_items == old @key_items + Int(is_key)
   claim @capacity == old @capacity and @least == old @least and @seen == old @seen + 1
   claim @strata.size == max(old @strata.size, position + 1)
-  claim every at, stratum in @strata {
-    stratum.seen() == seen_at(old @strata, at) + if at == position { 1 } else { 0 }
-  }
-
-  claim every at, stratum in @strata {
-    identical(
-      stratum.spread,
-      spread_at(old @strata, at).including(if at == position { measurement } else { none }),
-    )
-  }
-
-  // The record goes nowhere else, and no other is copied or moved.
-  claim every at, stratum in @strata {
-    every other: T {
-      stratum.reservoir.copies_of(other)
-        <= copies_at(old @strata, at, other) + Int(at == position and identical(other, record))
-    }
-  }
-
-  // No key item is lost while they have a slot each.
-  claim if @key is some(at) and @strata[at].size() == @key_items {
-    every other: T {
-      @strata[at].reservoir.copies_of(other)
-        == copies_at(old @strata, at, other) + Int(is_key and identical(other, record))
-    }
-  }
-
   claim if (old self).none_is_short() and @has_room() { @none_is_short() }
 
-  // However many strata there are, none goes under half its share while another could give way.
-  claim every at, stratum in @strata {
-    if 1 <= stratum.size() < wanted(old @strata, position, at).size {
-      not falls_short(stratum.seen(), stratum.size() + 1, @load())
-        or every place, other in @strata { place == at or not other.has_spare(@load()) }
-    }
-  }
-
-  // None gives up a slot that it needs for the least while one that has more could spare one.
-  claim every at, stratum in @strata {
-    if 1 <= stratum.size() < min(@least, wanted(old @strata, position, at).size) {
-      every other in @strata {
-        if other.has_spare(@load()) { other.size() <= stratum.size() + 1 }
-      }
-    }
-  }
-
-  // Only this stratum may gain a slot, and only the donor gives one up.
-  claim every at, stratum in @strata {
-    stratum.reservoir.counts()
-      == if needs_slot and @is_donor(old @strata, position, at) {
-        wanted(old @strata, position, at).after_eviction()
-      } else {
-        wanted(old @strata, position, at)
-      }
-  }
-
-  // Any other stratum that still has its slots is just as it was.
-  claim every at, before in old @strata {
-    at == position or @strata[at].size() < before.size() or identical(@strata[at], before)
-  }
+  // adding.stet says what each of these means.
+  claim @has_counted(old @strata, position)
+  claim @has_measured(old @strata, position, measurement)
+  claim @has_added_only(old @strata, position, record)
+  claim @has_kept_key_items(old @strata, is_key, record)
+  claim @has_evicted_only_donor(old @strata, position)
+  claim @has_spared_half_shares(old @strata, position)
+  claim @has_shared_shortfall(old @strata, position)
+  claim @has_left_others_alone(old @strata, position)
 
   if position == @strata.size {
     @strata.push(Stratum { reservoir: Reservoir.new(), spread: Spread.new(), is_key })
@@ -173,30 +122,19 @@ pub fn Pool.add(
     if is_key { @key = position }
   }
 
-  spec load_before = shared_load(@capacity, @seen, @key_items)
+  // Counting the record lowers the shares by size, which may give some strata a slot to spare.
   @seen += 1
   if is_key { @key_items += 1 }
   load = shared_load(@capacity, @seen, @key_items)
   @donors.release(load)
-  prove every at, stratum in @strata { @donors.waits.items[at] == stratum.wait(load) } by {
-    wait_holds(stratum.seen(), stratum.size(), load_before, load)
-  }
+  proof waits_hold(@strata, (old self).load(), load)
 
+  // Its own stratum measures it, and may grow.
   size_before = @strata[position].size()
   @strata[position].spread = @strata[position].spread.including(measurement)
   @strata[position].reservoir.offer(record, edit dice)
   @donors.set(position, @strata[position].stake(@least), @strata[position].wait(load))
-
-  // Nobody has lost a slot yet, and the pool's rate hasn't risen.
-  spec are_few = 2 * other_strata(@strata.size, @key) <= load.slots
-  prove every at, stratum in @strata {
-    if are_few and not stratum.is_key {
-      has_half_rate(stratum.reservoir.counts(), load.slots, load.records)
-    }
-  } by {
-    half_rate_holds(counts_at(old @strata, at), load_before, load)
-  }
-
+  proof half_rates_hold(old self, @strata, @key, position, load)
   if @seen <= @capacity or @strata[position].size() == size_before { return }
 
   // Once there's a stratum for every slot, a newcomer could only get one by emptying another.
@@ -207,23 +145,10 @@ pub fn Pool.add(
   }
 
   spec grown = @strata
-  prove every at, stratum in grown {
-    stratum.reservoir.counts() == wanted(old @strata, position, at)
-  }
-
   @strata[donor].reservoir.evict(edit dice)
   @donors.set(donor, @strata[donor].stake(@least), @strata[donor].wait(load))
-
-  // With few strata, the donor had a slot to spare.
-  prove if are_few {
-    has_half_rate(@strata[donor].reservoir.counts(), load.slots, load.records)
-  } by {
-    half_rate_after_eviction(grown[donor].reservoir.counts(), load)
-  }
-
-  prove every at, stratum in grown { @rank_at(at, stratum.size()) == stratum.rank(@least, load) }
-
-  prove every at in 0..@strata.size { @is_donor(old @strata, position, at) == (at == donor) }
+  proof half_rate_after_eviction(grown[donor].reservoir.counts(), load)
+  proof only_one_donor(self, old @strata, grown, position, donor)
 }
 
 fn next_donor<T: Owned>(
@@ -255,11 +180,7 @@ fn next_donor<T: Owned>(
     }
   }
 
-  claim every at, stratum in strata {
-    if stratum.rank(least, load) is some(rank) {
-      strata[result].rank(least, load) is some(lowest) and gives_way(lowest, result, rank, at)
-    }
-  }
+  claim is_first_in_line(strata, result, least, load)
 
   donor = donors.first() else key else panic("with more records than strata, one has several slots")
   proof if key == donor { few_slots_if_one_each(strata, donor) }
@@ -290,6 +211,19 @@ spec fn Stratum.rank(self, least: Least, load: Load) -> Rank? {
   (try @stake(least)).rank(falls_short(@seen(), @size(), load))
 }
 
+spec fn is_first_in_line<T: Owned>(
+  strata: [Stratum<T>],
+  donor: Size,
+  least: Least,
+  load: Load,
+) -> Bool {
+  donor < strata.size and every at, stratum in strata {
+    if stratum.rank(least, load) is some(rank) {
+      strata[donor].rank(least, load) is some(lowest) and gives_way(lowest, donor, rank, at)
+    }
+  }
+}
+
 spec fn is_ranked<T: Owned>(
   strata: [Stratum<T>],
   donors: Donors,
@@ -307,53 +241,4 @@ spec fn seen_at<T: Owned>(strata: [Stratum<T>], at: Int) -> Int {
 
 spec fn key_items_in<T: Owned>(strata: [Stratum<T>], key: Size?) -> Int {
   if key is some(at) { seen_at(strata, at) } else { 0 }
-}
-
-spec fn spread_at<T: Owned>(strata: [Stratum<T>], at: Int) -> Spread {
-  if 0 <= at < strata.size { strata[at].spread } else { Spread.new() }
-}
-
-spec fn copies_at<T: Owned>(strata: [Stratum<T>], at: Int, record: T) -> Int {
-  if 0 <= at < strata.size { strata[at].reservoir.copies_of(record) } else { 0 }
-}
-
-spec fn counts_at<T: Owned>(strata: [Stratum<T>], at: Int) -> Counts {
-  if 0 <= at < strata.size { strata[at].reservoir.counts() } else { Counts {} }
-}
-
-// The counts of the stratum `at` if `position` is given a record, and nothing is evicted.
-spec fn wanted<T: Owned>(strata: [Stratum<T>], position: Int, at: Int) -> Counts {
-  if at == position { counts_at(strata, at).after_offer() } else { counts_at(strata, at) }
-}
-
-// Whether the stratum `at` is the first in line to give up one of the slots that it wants, going by
-// the counts and spreads that include the new record. The key items only do if no other wants more
-// than one.
-spec fn Pool.is_donor(self, before: [Stratum<T>], position: Int, at: Int) -> Bool {
-  if position >= @capacity { return at == position }
-  if @key == at {
-    return every other in 0..@strata.size {
-      other == at or wanted(before, position, other).size <= 1
-    }
-  }
-
-  lowest = @rank_at(at, wanted(before, position, at).size) else return false
-  every other in 0..@strata.size {
-    if @rank_at(other, wanted(before, position, other).size) is some(rank) {
-      gives_way(lowest, at, rank, other)
-    }
-  }
-}
-
-spec fn Pool.rank_at(self, at: Int, slots: Int) -> Rank? {
-  if @key == at { return none }
-  stratum = try @strata.get(at)
-  loss = try loss_of_slot(stratum.seen(), stratum.spread.deviation, try Size.of(slots))
-  load = Load { records: @seen - @key_items, slots: @capacity - @key_items }
-  if falls_short(stratum.seen(), slots, load) {
-    return Rank { has_none_spare: true, below_least: 0, loss }
-  }
-
-  below_least = if slots > @least { 0 } else { @least + 1 - slots }
-  Rank { has_none_spare: false, below_least, loss }
 }

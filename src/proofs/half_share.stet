@@ -17,9 +17,37 @@ proof fn half_rate_holds(counts: Counts, load: Load, later: Load) {
   claim has_half_rate(counts, later.slots, later.records)
 }
 
+// `grown` is the pool's strata after a record was offered. Nobody has lost a slot yet, and the
+// pool's rate hasn't risen.
+proof fn half_rates_hold<T: Owned>(
+  pool: Pool<T>,
+  grown: [Stratum<T>],
+  key: Size?,
+  position: Size,
+  load: Load,
+) {
+  spec others = other_strata(grown.size, key)
+
+  require load.records >= pool.load().records, load.slots <= pool.load().slots
+  require others >= other_strata(pool.strata.size, pool.key)
+  require every at, stratum in grown {
+    stratum.reservoir.counts() == wanted(pool.strata, position, at)
+      and (stratum.is_key or pool.key != at)
+  }
+
+  claim every at, stratum in grown {
+    if 2 * others <= load.slots and not stratum.is_key {
+      has_half_rate(stratum.reservoir.counts(), load.slots, load.records)
+    }
+  } by {
+    half_rate_holds(counts_at(pool.strata, at), pool.load(), load)
+  }
+}
+
 proof fn half_rate_after_eviction(counts: Counts, load: Load) {
-  require counts.size >= 1, not falls_short(counts.seen, counts.size, load)
-  claim has_half_rate(counts.after_eviction(), load.slots, load.records)
+  require counts.size >= 1
+  claim falls_short(counts.seen, counts.size, load)
+    or has_half_rate(counts.after_eviction(), load.slots, load.records)
 }
 
 pub proof fn has_half_share<T: Owned>(pool: Pool<T>, at: Size) {
