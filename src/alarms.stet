@@ -24,7 +24,6 @@ pub fn find_due(alarms: Alarms, load: Load) -> Size? {
     if is_due(alarms.items[at], load) { is_due(alarms.lowest[0], load) }
   } by {
     min_tree.root_is_lowest(alarms, at)
-    lower_is_due(alarms.lowest[0], alarms.items[at], load)
   }
 
   if alarms.lowest.is_empty() or not is_due(alarms.lowest[0], load) { return none }
@@ -38,9 +37,4 @@ pub fn find_due(alarms: Alarms, load: Load) -> Size? {
   }
 
   at
-}
-
-proof fn lower_is_due(lower: FiniteLoad?, alarm: FiniteLoad?, load: Load) {
-  require min_tree.is_no_higher<FiniteLoad>(lower, alarm), is_due(alarm, load)
-  claim is_due(lower, load)
 }

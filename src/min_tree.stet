@@ -103,6 +103,7 @@ proof fn root_is_no_higher<T: Keyed>(tree: MinTree<T>, at: Size, key: T.Key?) {
     order_is_transitive<T>(tree.lowest[at], winner, key)
   }
 
+  // What's lowest here is in turn one of the three at its parent.
   if at > 0 {
     root_is_no_higher(tree, (at - 1) / 2, tree.lowest[at])
     order_is_transitive<T>(tree.lowest[0], tree.lowest[at], key)

@@ -300,6 +300,7 @@ proof fn picks_are_fair(run: Run, rolls: [Int]) {
   prove run.sum_of_tops(rolls, size) == top + size * later * bottom
   prove run.forecast(rolls) == now.plus(whole(later))
   if is_settling {
+    // While settling, the record's weight is already in this form.
     prove now == Fraction { top, bottom: size * size }
   } else {
     dropping_is_fair(size, seen, copies)

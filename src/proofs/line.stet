@@ -8,6 +8,7 @@ proof fn waits_hold<T: Owned>(strata: [Stratum<T>], load: Load, later: Load) {
   claim every stratum in strata {
     stratum.wait(later) == if is_due(stratum.wait(load), later) { none } else { stratum.wait(load) }
   } by {
+    // It holds for each stratum by itself.
     wait_holds(stratum.seen(), stratum.size(), load, later)
   }
 }
