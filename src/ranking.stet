@@ -45,7 +45,10 @@ pub fn first_in_line(ranking: Ranking) -> Donor? {
   try ranking.lowest.first()
 }
 
-// Whether the stratum at `position` should give up a slot no later than the one at `other`.
+// Whether the stratum at `position` should give up a slot no later than the one at `other`. It
+// spells out the order of a rank's parts, so that reordering the fields would fail a proof.
 pub spec fn gives_way(rank: Rank, position: Int, other_rank: Rank, other: Int) -> Bool {
-  rank < other_rank or (rank == other_rank and position >= other)
+  parts = (rank.has_none_spare, rank.below_least, rank.loss)
+  other_parts = (other_rank.has_none_spare, other_rank.below_least, other_rank.loss)
+  parts < other_parts or (parts == other_parts and position >= other)
 }
