@@ -1,7 +1,10 @@
 # stratify
-Keeps a fair sample from each group in a stream of records, without knowing the groups in advance or holding the stream. You name fields of your own record type, and each combination of their values is a group, or *stratum*. The strata share a fixed number of slots by Neyman allocation, which gives more to those that are larger or more varied, but leaves each at least half its share by size unless the strata are too many. A plan can also ask for a least number of records from each.
+This Stet package draws a fair random sample from each group in a stream of records. It's for someone like an auditor, who can check only 200 of a year's invoices and wants some from every office, or a researcher whose sensor logs are too long to keep. A plain random sample could miss a small group altogether. This one covers every group while there's room, and says how many records each sampled one stands for, so that you can estimate a total for the whole stream. You don't have to know the groups in advance, or hold the stream in memory.
 
-Add it to a project with `stet add DIR me/stratify`, where DIR is this folder.
+## Taking a sample
+You write a plan that names the fields to group your records by, and how large the sample should be. Then you add the records one at a time.
+
+To try it, run `stet add DIR me/stratify` in your project, where DIR is this folder. Save this program there as sample.stet, and run it with `stet run sample.stet`. It samples 50 of 10,000 invoices, grouped by region and by whether the amount is in the lower or the upper half of its range.
 
 ```stet
 import me/stratify { Plan, Sampler }
@@ -29,6 +32,7 @@ fn main() {
   Console.print("estimated total: {total.round()}")
 }
 ```
+It prints:
 ```
 region = north, 0 <= amount <= 499: 19 of 3000
 region = north, 500 <= amount <= 999: 19 of 3000
@@ -36,39 +40,33 @@ region = south, 0 <= amount <= 499: 12 of 4000
 estimated total: 3449035
 ```
 
-demo/main.stet is a longer example, and "An audit" below has one for skewed amounts.
+Each combination of the chosen fields is a group, or *stratum*. The sample has `capacity` places, or *slots*, each of which holds one record. The strata share those by *Neyman allocation*, which gives more to the ones that are larger or more varied, since that makes an estimate more precise. Unless the strata are too many, each still keeps at least half of what it would get by its size alone.
+
+For a longer example, run `stet run demo/main.stet` in this folder.
 
 | Call | What it does |
 |-|-|
-| `Sampler<R>.new(plan)` | Fails with a `FieldError` if a field is missing or can't be used as the plan asks. |
-| `add(record)` | Counts a record in its stratum, and may keep it. |
-| `strata()` | Returns each stratum's `labels`, `name`, `seen`, `spread`, `slots`, sampled `records`, `weight()` and how `short` it is. |
-| `sample()` | Returns the same records in one list, each with the number of records that it stands for. It fails with `TooManyStrata` if there are more strata than slots, since the list would leave some out, or else with `TooManyKeyItems` if a key item has been left out. |
-| `labels_of(record)`, `seen_in(labels)` | Say which stratum a record belongs to, and how many records a stratum has seen. |
+| `Sampler<R>.new(plan)` | It makes an empty sampler, or fails with a `FieldError` if a field is missing or can't be used as the plan asks. |
+| `add(record)` | It counts a record in its stratum, and may keep it. |
+| `strata()` | It returns each stratum's `labels`, `name`, `seen`, `spread`, `slots`, sampled `records`, `weight()` and how `short` it is. |
+| `sample()` | It returns the same records in one list, each with the number of records that it stands for. It fails with `TooManyStrata` if there are more strata than slots, since the list would leave some out, or else with `TooManyKeyItems` if a key item has been left out. |
+| `labels_of(record)`, `seen_in(labels)` | They say which stratum a record belongs to, and how many records a stratum has seen. |
 
 You can ask for the sample at any point, and go on adding. The same seed and stream give the same sample.
 
 ## Choosing fields
-- `:value(name)` makes a group for each value of a Text, Bool, Char, Date, integer or Decimal, or for each case of a variant.
-- `:bands(name, count)` cuts an integer's, Decimal's or float's range into bands of equal width. The range comes from a `where` on the field's type or on the record, such as `0 <= it < 100`, and if there are several, the narrowest is cut. An 8-bit or 16-bit integer type is a range by itself, and an unsigned type's 0 counts as declared. Any other end has to be declared, so a plain `i32`, `u32`, `SafeInt` or `Int` fails with `no_range`.
-- `:edges(name, ["100", "500", "2000"])` cuts an integer, a Decimal or a float at edges that you list, and needs no declared range. Three edges make four bands, counted from 0: below the first, between neighbors, and from the last up. A value on an edge is in the upper band, infinities are in the outer ones, and NaN goes with the missing values.
-- `spread_of` names the number whose total or mean you want to estimate. With `none`, slots go by size alone.
+A plan's `by` lists the ways to divide the records. If it's empty, they form one stratum.
+- `:value(name)` makes a group for each value of a Text, Bool, Char, Date, integer or Decimal, or for each case of a variant, whatever the case holds.
+- `:bands(name, count)` cuts an integer's, Decimal's or float's range into bands of equal width. The range comes from a `where` on the field's type or on the record, such as `0 <= it < 100`. The plan is refused with `no_range` if there's none that can be read, as "The fine print on ranges" explains.
+- `:edges(name, ["100", "500", "2000"])` cuts an integer, a Decimal or a float at edges that you list, and needs no declared range. Three edges make four bands, counted from 0: below the first, between neighbors, and from the last up. Infinities are in the outer bands, and NaN goes with the missing values.
+
+With either kind of band, a value on an edge is in the upper one. A chosen field may be optional, and none is then a group of its own.
+
+The plan's `spread_of` names the number whose total or mean you want to estimate. With `none`, only the strata's sizes are used in sharing the slots.
 
 Edges are written as text, such as `"-0.5"`, `"1e6"` or `"{amount}"`, with no commas or underscores. That keeps an integer's or a Decimal's exact, however large, and a float's are rounded to the field's own type. A plan is refused if it has no edges, if they don't strictly rise after any rounding, or if one isn't a finite number or is finer than an integer or a Decimal field can hold.
 
-**Equal bands fail with `no_range` if any bound on the field can't be read,** even where a wider range is declared too. Cut the field with `:edges`, which always works, or write the bound so that it's read:
-- Make it a number, or a constant that's set to one. `const limit: Usd = 100` is read, but `Usd(100)`, `10.pow(2)` and a constant that's worked out from another Usd or F64 aren't.
-- Give it a condition of its own. `where 1 <= stars <= 5, age >= 18` is read, but not if `and` joins the two. Write `0 <= paid <= amount` as `0 <= paid, paid <= amount`.
-- Put it on the field's type or on the record itself. One on a refinement of the record, such as `Review where 1 <= it.stars <= 5`, isn't read.
-- Compare the field itself, as in `50 <= it <= 100`, and not `it is 50..=100` or `Int(it) <= 100`.
-
-A condition that sets no fixed bound, such as `amount != 7` or `paid <= amount`, doesn't stop a declared range from being cut.
-
-Two kinds of range aren't read as they're written, and give no error:
-- One that's only implied, as by `is_rating(it)`, `it.abs() <= 5` or an `or`, is passed over if a wider range is also declared, and the wider one is cut. One that's stated in a `claim` isn't seen at all. Declare a plain range in a `where` as well.
-- A Decimal bound that's a named constant of over 15 digits is read rounded, so a value may lie just beyond the outer band that it's put in. Write the number itself in the `where` instead.
-
-A chosen field may be optional, and none is then a group of its own. The record's other fields can have any type. If it's declared with `type` and not `data`, add the line `pub Invoice is stratify.Readable { may read }` beside it. Your own generic code asks for `R: stratify.Readable`.
+The record's other fields can have any type. If the record is declared with `type` and not `data`, add the line `pub Invoice is stratify.Readable { may read }` beside it. Your own generic code asks for `R: stratify.Readable`.
 
 ## An audit
 Most invoices are small, so equal bands would put nearly all of them in the first. This plan picks its own edges, and takes every very large invoice or credit note.
@@ -103,6 +101,7 @@ fn main() {
   Console.print("estimated total: {total.round()}")
 }
 ```
+It prints:
 ```
 key items: 21 of 21
 amount < 200.00: 20 of 5000
@@ -143,6 +142,7 @@ fn main() {
   }
 }
 ```
+It prints:
 ```
 kind = sale: 35 of 1000, short by 0
 kind = fee: 5 of 20, short by 0
@@ -160,7 +160,7 @@ So key items and half shares come before the least, however many strata there ar
 **Where there isn't, nothing fails,** so look at each stratum's `short`. That's the least or the number that it has seen, whichever is smaller, minus the number in its sample, and never below 0. The shortfall is shared, so with 12 slots and a least of 5, three strata of 100 have 4 each. The sample is still fair, and its weights are still right.
 
 ## How it stays fair
-A new stratum takes a slot from the stratum that Neyman allocation values least among those with one to spare, which evicts a random record. Slots go on moving in that way as sizes and spreads change.
+A new stratum takes a slot from the stratum that Neyman allocation values least among those with one to spare, which evicts a random record. A slot moves in the same way whenever a stratum can fairly hold one more record.
 
 A stratum's *share by size* is the capacity, times the records seen in it, divided by all the records seen. It has a slot to spare only if, without that slot, it would still have at least one, and at least half its share by size. If none has one to spare, as can happen when the strata are more than half as many as the slots, the choice is among all that have more than one. This goes for every plan, whether or not it names a spread.
 
@@ -168,14 +168,33 @@ With a least above 1, the choice is first among the strata that have both a slot
 
 Shares by size leave key items out: their number comes off the capacity, and off all the records seen. The key items give up a slot only when one is needed and no other stratum has more than one.
 
-A record that was dropped is gone, so filling a new slot at once would favor recent records. A reservoir only takes a slot when it can fill it without raising anyone's chance. That has two consequences:
+A record that was dropped is gone, so filling a new slot at once would favor recent records. A stratum's *reservoir*, which holds its sampled records, only takes a slot when it can fill it without raising anyone's chance. That has three consequences:
 - The share of a stratum's records that's sampled never rises. Keeping half its share by size limits the harm of a flat start, but no more. A stratum whose first measurements are alike, as in a sorted stream, may still end well short of its Neyman share, and one that stays flat keeps slots that others could use. Either makes estimates less precise. If flat starts are likely, consider `spread_of: none`, which goes by size alone.
-- Each record in a stratum is equally likely, but not each *set* of records, which no reservoir that grows back can offer. Weighted totals are unbiased, but the usual formula for their standard error is only an approximation.
+- A stratum that starts late can end under its share by size, even with `spread_of: none`. With 1,000 slots, 730,000 records of one stratum and then 36,500 of another end with 965 slots and 35. If the same records are mixed evenly, they end with 952 and 48.
+- Each record in a stratum is equally likely, but not each *set* of records, which no reservoir that grows back can offer. Weighted totals are unbiased, but the usual formula for their standard error can be off either way. In one trial of a late stratum, the true standard error was 1.4 times the formula's on values that alternate, and about a hundredth of it on sorted ones.
 
-It holds `capacity` records, at most one more for each stratum that has a slot, and each stratum's labels and counts. Its lists may have room for up to about four times that many records. It takes in one to five million small records a second, fewer as strata run into the tens of thousands.
+## Memory and speed
+A sampler holds `capacity` records, at most one more for each stratum that has a slot, and each stratum's labels and counts. Its lists may have room for up to about four times that many records. It takes in one to five million small records a second, fewer as strata run into the tens of thousands.
+
+## The fine print on ranges
+This section only matters for `:bands`. If several `where`s give a field a range, the narrowest is cut. An 8-bit or 16-bit integer type is a range by itself, and an unsigned type's 0 counts as declared. Any other end has to be declared, so a plain `i32`, `u32`, `SafeInt` or `Int` fails with `no_range`. A record keeps its ranges inside a Box, a Frozen or a distinct type.
+
+**Equal bands fail with `no_range` if any bound on the field can't be read,** even where a wider range is declared too. Cut the field with `:edges`, which always works, or write the bound so that it's read:
+- Make it a number, or a constant that's set to one. `const limit: Usd = 100` is read, but `Usd(100)`, `10.pow(2)` and a constant that's worked out from another Usd or F64 aren't.
+- Give it a condition of its own. `where 1 <= stars <= 5, age >= 18` is read, but not if `and` joins the two. Write `0 <= paid <= amount` as `0 <= paid, paid <= amount`.
+- Put it on the field's type or on the record itself. One on a refinement of the record, such as `Review where 1 <= it.stars <= 5`, isn't read.
+- Compare the field itself, as in `50 <= it <= 100`, and not `it is 50..=100` or `Int(it) <= 100`.
+
+A condition that sets no fixed bound, such as `amount != 7` or `paid <= amount`, doesn't stop a declared range from being cut.
+
+Two kinds of range aren't read as they're written, and give no error:
+- One that's only implied, as by `is_rating(it)`, `it.abs() <= 5` or an `or`, is passed over if a wider range is also declared, and the wider one is cut. One that's stated in a `claim` isn't seen at all. Declare a plain range in a `where` as well.
+- A Decimal bound that's a named constant of over 15 digits is read rounded, so a value may lie just beyond the outer band that it's put in. Write the number itself in the `where` instead.
 
 ## What's proved
-**Equal chances,** in two parts, for any size of reservoir and any length of stream:
+Stet's prover checks each of these for every input, when you run `stet prove --thorough`.
+
+**Equal chances** are proved in two parts, for any size of reservoir and any length of stream:
 - After any sequence of arrivals and evictions that leaves a reservoir a slot, each record's chance of being in its sample is exactly its size divided by the number seen. The proof runs the real reservoir on every outcome of its random choices (src/proofs/fairness.stet). It supposes that each choice falls with the odds that were asked for, whatever came before.
 - Random choices never affect which stratum grows or is evicted, so they can't change that sequence (src/proofs/fixed_sizes.stet).
 
@@ -199,17 +218,20 @@ That the two add up to a fair `Sampler`, with its real random numbers, is only t
 - No stratum is short while the capacity covers a slot for each key item and twice the least for each other stratum. Nor is one short while there has been room after every record, as "When there's room" defines that. The least for each stratum isn't always room enough, since half shares come first.
 
 **Bands**
-- For equal bands of an integer or a Decimal, the arithmetic picks a band whose edges hold the value, if the value is in the range that was read. That a record is then labeled with that band is only tested. So is reading the range, which can go wrong in the two ways under "Choosing fields", and refusing one that can't be read.
+- For equal bands of an integer or a Decimal, the arithmetic picks a band whose edges hold the value, if the value is in the range that was read. That a record is then labeled with that band is only tested. So is reading the range, which can go wrong in the two ways under "The fine print on ranges", and refusing one that can't be read.
 - Unless its record is a key item, a value that's cut at listed edges isn't below its band's lower edge, and is below its upper one. Reading the edges, and comparing a value with one, are only tested.
 
 The proofs cover calls that return. They're checked for the record type in proved.stet, and those of equal chances for records that are numbers. They aren't run again for your own type.
 
 ## What's only tested
-- That the random numbers fall with the right odds, and that a whole `Sampler` gives equal chances. The tests count each record over many seeds, with up to 6,000 slots and 30,000 records.
-- The formulas for the spread and the Neyman score, against the textbook's.
+These are checked on examples and generated inputs, when you run `stet test --thorough --scripts`.
+- The random numbers fall with the right odds, and a whole `Sampler` gives equal chances. The tests count each record over many seeds, with up to 6,000 slots and 30,000 records.
+- The formulas for the spread and the Neyman score agree with the textbook's.
 - On one long stream whose strata show their true spreads from their first records, and whose Neyman shares are over half their shares by size, the slots come within one of Neyman's shares, whether the strata are mixed or come one after another. Other streams can end far from those shares.
-- That a stratum's weights add up to its count, to within rounding, and the bias and variance of an estimated total.
-- Reading fields and their ranges, and so giving a record its labels and its measurement. That bands are of equal width, the edges of a float's bands, and the strata's names.
-- Reading edges and limits, which plans are refused, and which records are key items.
-- That a plan with a least of 1 gives the same sample for a seed as it did before there was a least, and that one with room gives the same as before a shortfall was shared.
-- That a reservoir's memory stays in proportion to its size.
+- A stratum's weights add up to its count, to within rounding. On one stream that drifts, an estimated total is unbiased, and about as steady as the textbook's.
+- Fields and their ranges are read rightly, so a record gets the right labels and measurement. Bands are of equal width, a float's bands have the right edges, and the strata have the right names.
+- Edges and limits are read rightly, the right plans are refused, and the right records are key items.
+- For several plans, a seed gives exactly the sample that's written in the tests.
+- A reservoir's memory stays in proportion to its size.
+
+A module's tests are in the .tests file beside it. Those in api_tests/ import the package as you would, and test/ has programs that sample long streams.
