@@ -1,5 +1,5 @@
 # stratify
-This Stet package draws a fair random sample from each group in a stream of records. It's for someone like an auditor, who can check only 200 of a year's invoices and wants some from every office, or a researcher whose sensor logs are too long to keep. A plain random sample could miss a small group altogether. This one covers every group while there's room, and says how many records each sampled one stands for, so that you can estimate a total for the whole stream. You don't have to know the groups in advance, or hold the stream in memory.
+This Stet package draws a fair random sample from each group in a stream of records. It's for someone like an auditor, who can check only 200 of a year's invoices and wants some from every office, or a researcher whose sensor logs are too long to keep. A plain random sample could miss a small group altogether. This one has a record from every group, so long as it's large enough for that. It also says how many records each sampled one stands for, so that you can estimate a total for the whole stream. You don't have to know the groups in advance, or hold the stream in memory.
 
 ## Taking a sample
 You write a plan that names the fields to group your records by, and how large the sample should be. Then you add the records one at a time.
@@ -55,7 +55,7 @@ For a longer example, run `stet run demo/main.stet` in this folder.
 You can ask for the sample at any point, and go on adding. The same seed and stream give the same sample.
 
 ## Choosing fields
-A plan's `by` lists the ways to divide the records. If it's empty, they form one stratum.
+A plan's `by` lists the ways to divide the records. If it's empty, they form one stratum, apart from any key items (see "An audit").
 - `:value(name)` makes a group for each value of a Text, Bool, Char, Date, integer or Decimal, or for each case of a variant, whatever the case holds.
 - `:bands(name, count)` cuts an integer's, Decimal's or float's range into bands of equal width. The range comes from a `where` on the field's type or on the record, such as `0 <= it < 100`. The plan is refused with `no_range` if there's none that can be read, as "The fine print on ranges" explains.
 - `:edges(name, ["100", "500", "2000"])` cuts an integer, a Decimal or a float at edges that you list, and needs no declared range. Three edges make four bands, counted from 0: below the first, between neighbors, and from the last up. Infinities are in the outer bands, and NaN goes with the missing values.
